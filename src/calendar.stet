@@ -1,0 +1,86 @@
+// The days of the year that is examined, and of the years around it, as timegm counts them.
+//
+// Throughout the program, a time is a number of minutes since that year began, in universal time.
+import ./timegm { Date, Midnight, Timegm, Weekday }
+
+pub const minutes_per_day = 24 * 60
+
+// Runs from before the year may last into it, and a shift may move a run across either end of it.
+const years_before = 2
+const years_after = 1
+
+pub type Year = Int where 1 <= it <= 9999
+pub type YearLength = Int where 365 * minutes_per_day <= it <= 366 * minutes_per_day
+
+type DayStart = Int
+  where -years_before * 366 * minutes_per_day <= it <= (years_after + 1) * 366 * minutes_per_day
+
+pub data Day { date: Date, weekday: Weekday, start: DayStart }
+
+pub type Calendar {
+  pub readonly year: Year,
+  pub readonly length: YearLength,
+  pub readonly days: List<Day>,  // In order, with no gaps.
+}
+
+// timegm's answers don't make a calendar.
+pub data BrokenCalendar {}
+
+BrokenCalendar is Shown {
+  fn text(self) -> LogLine { "timegm's days don't follow one another" }
+}
+
+pub fn Calendar.of(year: Year) -> Calendar {
+  var dates = List<Date>()
+  for each_year in year - years_before..=year + years_after {
+    for month in 1..=12 {
+      for day in 1..=31 { dates.push(Date { year: i32(each_year), month, day }) }
+    }
+  }
+
+  midnights = Timegm.midnights(dates)
+  if midnights.size != dates.size { fail BrokenCalendar {} }
+  Calendar.from_midnights(year, without_rolled(dates, midnights)) else fail BrokenCalendar {}
+}
+
+// Discards the answers for dates that timegm rolled forward.
+fn without_rolled(asked: [Date], answers: [Midnight]) -> List<Midnight> {
+  require asked.size == answers.size
+
+  var kept = List<Midnight>()
+  for at, answer in answers {
+    if answer.date == asked[at] { kept.push(answer) }
+  }
+
+  kept
+}
+
+// Nothing is proved about the C code, so this returns none unless its days are 24 hours apart.
+fn Calendar.from_midnights(year: Year, midnights: [Midnight]) -> Calendar? {
+  for at in 1..midnights.size {
+    gap = midnights[at].unix_seconds.checked_sub(midnights[at - 1].unix_seconds)
+    if gap != minutes_per_day * 60 { return none }
+  }
+
+  new_year = try midnights.find_where(midnight => midnight.date.year == year)
+  day_count = midnights.count(midnight => midnight.date.year == year)
+  var days = List<Day>()
+  for at, midnight in midnights {
+    start = try DayStart.of((at - new_year) * minutes_per_day)
+    days.push(Day { date: midnight.date, weekday: midnight.weekday, start })
+  }
+
+  Calendar { year, length: try YearLength.of(day_count * minutes_per_day), days }
+}
+
+const weekday_names: [Str; 7] = ["Sun", "Mon", "Tue", "Wed", "Thu", "Fri", "Sat"]
+
+// Writes a time of the year as "Fri 2027-01-01 00:00".
+pub fn Calendar.format(self, minute: Int) -> Text {
+  require 0 <= minute < @length
+
+  day = @days.last_where(each => each.start <= minute) else panic("a day starts at minute 0")
+  date = "{day.date.year.zero_pad(4)}-{day.date.month.zero_pad(2)}-{day.date.day.zero_pad(2)}"
+  time = minute - day.start
+  "{weekday_names[day.weekday]} {date} {(time / 60).zero_pad(2)}:{(time % 60).zero_pad(2)}"
+}
