@@ -1,0 +1,16 @@
+expect Field.parse(:minute, "*/20").values == [0, 20, 40]
+expect Field.parse(:minute, "50,5-7,6").values == [5, 6, 7, 50]
+expect Field.parse(:minute, "45/5").values == [45, 50, 55]
+expect Field.parse(:hour, "9-17/4").values == [9, 13, 17]
+expect Field.parse(:day, "*/10").values == [1, 11, 21, 31]
+expect Field.parse(:month, "JAN,oct-Dec").values == [1, 10, 11, 12]
+expect Field.parse(:weekday, "fri-7").values == [0, 5, 6]
+expect Field.parse(:weekday, "*").values == [0, 1, 2, 3, 4, 5, 6]
+
+test "a field that cron wouldn't take is refused" {
+  text = each("", "24", "-1", "+1", "5-3", "1,", "*/0", "*/", "1-", "*-3", "1-2-3", "mon", "1/2/3")
+  expect Field.parse(:hour, text) fails InvalidField { unit: :hour, .. }
+}
+
+expect Field.parse(:day, "0") fails InvalidField { .. }
+expect Field.parse(:minute, "*/99999999999999999999") fails InvalidField { .. }
