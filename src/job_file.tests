@@ -1,0 +1,64 @@
+const example = """
+  # Nightly work
+  resource db 2
+  resource net 100
+
+  job backup 0 0 * * *   takes=1h30m uses=db,net:60 move=2h  # the big one
+  job bills  0 0 1 * mon pinned takes=5m
+  """
+
+test "resources and jobs are read, and comments are skipped" {
+  workload = parse(each(example, "\u{feff}" + example.replace("\n", "\r\n")))
+  expect workload.resources
+    == [Resource { name: "db", capacity: 2 }, Resource { name: "net", capacity: 100 }]
+  [backup, bills] = workload.jobs else panic("there should be two jobs")
+  expect backup.name == "backup" and backup.length == 90
+  expect backup.uses.get("db") == 1 and backup.uses.get("net") == 60
+  expect backup.allowance == :movable(120, 120)
+  expect "{bills.schedule}" == "0 0 1 * mon" and bills.uses.is_empty()
+  expect bills.allowance == :pinned
+}
+
+expect parse_move("+5m") == :movable(0, 5)
+expect parse_move("-1h") == :movable(60, 0)
+expect parse("").jobs.is_empty()
+
+test "a mistake is reported with its line" {
+  (line, words) = each(
+    ("task a", "has to begin with"),
+    ("resource disk", "resource NAME CAPACITY"),
+    ("resource disk 0", "whole number"),
+    ("resource a:b 1", "comma or a colon"),
+    ("resource db 3", "already a resource"),
+    ("job a 0 0 * *", "five fields"),
+    ("job a 0 0 * * takes=5m pinned", "valid weekday"),
+    ("job a 0 0 0 * * * takes=5m pinned", "valid day of the month"),
+    ("job backup 0 0 * * * takes=5m pinned", "already a job"),
+    ("job a 0 0 * * * pinned", "how long"),
+    ("job a 0 0 * * * takes=5m", "say pinned"),
+    ("job a 0 0 * * * takes=5m pinned move=1h", "only one move= or pinned"),
+    ("job a 0 0 * * * takes=5m takes=6m pinned", "only one takes="),
+    ("job a 0 0 * * * takes=5m pinned=no", "and not pinned=no"),
+    ("job a 0 0 * * * takes=0m pinned", "from 1m to 366d"),
+    ("job a 0 0 * * * takes=366d1m pinned", "from 1m to 366d"),
+    ("job a 0 0 * * * takes=5m move=soon", "isn't a time"),
+    ("job a 0 0 * * * takes=5m pinned uses=disk", "no resource named \"disk\""),
+    ("job a 0 0 * * * takes=5m pinned uses=db,db", "names db twice"),
+    ("job a 0 0 * * * takes=5m pinned uses=db:-1", "whole number"),
+    ("job a 0 0 * * * takes=1m pinned uses=db:9007199254740992", "too large to count"),
+  )
+
+  _ = parse("{example}\n{line}") catch e {
+    expect e.number == 7 and e.reason.contains(words)
+    return
+  }
+
+  panic("the line was accepted")
+}
+
+test "a damaged file is read or refused, with no panic" (position: u16, new_byte: u8?) {
+  var bytes = copy example.bytes
+  index = Int(position) % bytes.size
+  if new_byte is some(byte) { bytes[index] = byte } else { bytes.truncate(index) }
+  _ = parse(bytes.utf8_lossy()) catch e { expect 1 <= e.number <= 7 }
+}

@@ -1,0 +1,27 @@
+// Jobs, and the resources that they share.
+import ./calendar { minutes_per_day }
+import ./schedule { Schedule }
+
+// The calendar reaches far enough back for a run of this length.
+pub type RunLength = Int where 1 <= it <= 366 * minutes_per_day
+
+// No load is larger than this, so that a year's sum of squared loads fits in an i128.
+pub const max_load = 1 << 53
+
+// A quantity of a resource, in whatever unit the user chose for it.
+pub type Amount = Int where 1 <= it <= max_load
+
+pub data Resource { name: Text, capacity: Amount }
+
+// How many minutes a job may move in each direction.
+pub type Allowance = pinned | movable(earlier: Size, later: Size)
+
+pub data Job {
+  name: Text,
+  schedule: Schedule,
+  length: RunLength,
+  uses: Map<Text, Amount>,  // What each run holds of each resource, by the resource's name.
+  allowance: Allowance,
+}
+
+pub data Workload { resources: List<Resource>, jobs: List<Job> }
