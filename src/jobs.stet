@@ -1,5 +1,5 @@
 // Jobs, and the resources that they share.
-import ./calendar { minutes_per_day }
+import ./calendar { Calendar, minutes_per_day }
 import ./schedule { Schedule }
 
 // The calendar reaches far enough back for a run of this length.
@@ -25,3 +25,11 @@ pub data Job {
 }
 
 pub data Workload { resources: List<Resource>, jobs: List<Job> }
+
+// Returns how much of the resource each run holds. That's nothing if the job doesn't use it.
+pub fn Job.amount(self, resource: Str) -> Size { @uses.get(resource) else 0 }
+
+// Returns the start of each run that touches the year, including any left from the year before.
+pub fn Job.starts(self, calendar: Calendar) -> List<Int> {
+  @schedule.starts(calendar, 1 - @length, calendar.length)
+}

@@ -60,3 +60,45 @@ pub table SampleYear | number: Int {
   next               | 2029
   century            | 2100
 }
+
+pub table Length | minutes: Int {
+  instant        | 1
+  short          | 25
+  hour           | 60
+  long           | 130
+}
+
+pub table Move | option: Str | earlier: Int | later: Int {
+  hour         | "move=1h"   | 60           | 60
+  pinned       | "pinned"    | 0            | 0
+  slightly     | "move=7m"   | 7            | 7
+  delay        | "move=+90m" | 0            | 90
+  advance      | "move=-45m" | 45           | 0
+  day          | "move=1d"   | 1440         | 1440
+}
+
+pub type Units = Int where 0 <= it <= 3
+
+pub data SampleJob { schedule: Sample, length: Length, db: Units, net: Units, move: Move }
+
+pub type SampleJobs = List<SampleJob> where it.size <= 5
+
+pub fn SampleJob.amount(self, resource: Str) -> Int {
+  if resource == "db" { @db } else { @net }
+}
+
+pub const capacities: [(Str, Int); 2] = [("db", 1), ("net", 3)]
+
+// Writes a job file, in which the jobs are named job0, job1 and so on.
+pub fn file_of(jobs: [SampleJob]) -> Text {
+  var text = ""
+  for (name, capacity) in capacities { text.add("resource {name} {capacity}\n") }
+  for at, job in jobs {
+    used = ["db", "net"].filter(name => job.amount(name) > 0)
+    amounts = used.map(name => "{name}:{job.amount(name)}").join(",")
+    text.add("job job{at} {job.schedule.text()} takes={job.length.minutes}m {job.move.option}")
+    text.add(if used.is_empty() { "\n" } else { " uses={amounts}\n" })
+  }
+
+  text
+}

@@ -1,0 +1,86 @@
+// How much of a resource is in use at each minute of the year.
+import ./calendar { Calendar }
+import ./jobs { Job }
+
+// A run holds its resources from its first minute, and has freed them when its length has passed.
+pub spec fn running_at(starts: [Int], length: Int, minute: Int) -> Int {
+  starts.count(start => start <= minute < start + length)
+}
+
+pub spec fn load_at(jobs: [Job], resource: Str, calendar: Calendar, minute: Int) -> Int {
+  jobs.sum(job => job.amount(resource) * running_at(job.starts(calendar), job.length, minute))
+}
+
+// Returns the load on the resource at each minute of the year.
+pub fn timeline(jobs: [Job], resource: Str, calendar: Calendar) -> List<Int> {
+  claim result.size == calendar.length
+  claim every minute in 0..calendar.length {
+    result[minute] == load_at(jobs, resource, calendar, minute)
+  }
+
+  var changes = List.filled(calendar.length, 0)
+  for at, job in jobs {
+    invariant every minute in 0..calendar.length {
+      changes[..minute + 1].sum() == load_at(jobs[..at], resource, calendar, minute)
+    }
+
+    amount = job.amount(resource)
+    if amount > 0 {
+      add_runs(edit changes, job.starts(calendar), job.length, amount)
+    }
+  }
+
+  running_totals(changes)
+}
+
+// Each item of `changes` is how much the load rises or falls at that minute.
+fn add_runs(edit changes: [Int], starts: [Int], length: Size, amount: Size) {
+  claim every minute in 0..changes.size {
+    changes[..minute + 1].sum()
+      == (old changes)[..minute + 1].sum() + amount * running_at(starts, length, minute)
+  }
+
+  for at, start in starts {
+    invariant every minute in 0..changes.size {
+      changes[..minute + 1].sum()
+        == (old changes)[..minute + 1].sum() + amount * running_at(starts[..at], length, minute)
+    }
+
+    add_from(edit changes, start, amount)
+    add_from(edit changes, start + length, -amount)
+  }
+}
+
+// Changes the load from one minute on. That minute may be before the year or after it.
+fn add_from(edit changes: [Int], from: Int, amount: Int) {
+  claim every minute in 0..changes.size {
+    changes[..minute + 1].sum()
+      == (old changes)[..minute + 1].sum() + if from <= minute { amount } else { 0 }
+  }
+
+  first = max(from, 0)
+  if first < changes.size { changes[first] += amount }
+}
+
+fn running_totals(changes: [Int]) -> List<Int> {
+  claim result.size == changes.size
+  claim every at in 0..changes.size { result[at] == changes[..at + 1].sum() }
+
+  var totals = List<Int>(), total = 0
+  for at, change in changes {
+    invariant total == changes[..at].sum() and totals.size == at
+    invariant every done in 0..at { totals[done] == changes[..done + 1].sum() }
+
+    total += change
+    totals.push(total)
+  }
+
+  totals
+}
+
+pub fn peak(timeline: [Int]) -> Int {
+  claim timeline.has(result)
+  claim every load in timeline { load <= result }
+
+  timeline.max() else panic("a year has minutes")
+}
