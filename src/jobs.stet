@@ -33,3 +33,23 @@ pub fn Job.amount(self, resource: Str) -> Size { @uses.get(resource) else 0 }
 pub fn Job.starts(self, calendar: Calendar) -> List<Int> {
   @schedule.starts(calendar, 1 - @length, calendar.length)
 }
+
+// The runs of a job that start before its previous run has ended.
+pub data SelfOverlap { first: Int, times: Size, shortest_gap: Size }
+
+pub fn Job.self_overlap(self, calendar: Calendar) -> SelfOverlap? {
+  starts = @starts(calendar)
+  var found: SelfOverlap? = none
+  for at in 1..starts.size {
+    gap = starts[at] - starts[at - 1]
+    if starts[at] < 0 or gap >= @length { continue }
+    so_far = found else SelfOverlap { first: starts[at], times: 0, shortest_gap: gap }
+    found = SelfOverlap {
+      ..so_far,
+      times: so_far.times + 1,
+      shortest_gap: min(so_far.shortest_gap, gap),
+    }
+  }
+
+  found
+}

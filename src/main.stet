@@ -1,4 +1,4 @@
-// spread [FILE] [--year YEAR]
+// spread [FILE] [--year YEAR] [--top N]
 //
 // Reads a job file, and prints what its schedules do to the resources that they share.
 import cli
@@ -13,9 +13,12 @@ import ./report
 data Options {
   file: cli.FileOrDash?,  // the resources and jobs (default: standard input)
   year: Year?,            // the year to examine (default: this one)
+  top: Top = 10,          // how many pileups to list
 }
 
-Options is cli.Cli { file as "FILE", year as "--year YEAR" }
+type Top = Size where it >= 1
+
+Options is cli.Cli { file as "FILE", year as "--year YEAR", top as "--top N" }
 
 data Failure { exit_code: u8, message: Text }
 
@@ -37,7 +40,7 @@ fn run(options: Options) {
     fail Failure { exit_code: 2, message: "can't make a calendar for {year}: {e}" }
   }
 
-  text = report.write(workload, calendar)
+  text = report.write(workload, calendar, options.top)
   io.with_stdout(add => add(text)) catch e {
     fail Failure { exit_code: 3, message: "the output is incomplete: {e}" }
   }

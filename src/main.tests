@@ -19,11 +19,27 @@ test "the report on two nightly jobs" with scenarios {
       resource  capacity  peak  overloaded for
       db        1         2     7d14h30m
 
+    Jobs that overlap themselves: none
+
+    Worst pileups:
+      resource  load    times  in all    first                 jobs
+      db        2 of 1  365    7d14h30m  Fri 2027-01-01 00:00  billing backup
+
     """
   with_tool(() => {
     expect run_command("jobs --year 2027") == CommandResult { stdout: expected }
     expect run_command("--year 2027", input: nightly) == CommandResult { stdout: expected }
     expect run_command("- --year 2027", input: nightly) == CommandResult { stdout: expected }
+  })
+}
+
+test "pileups that aren't listed are counted" with scenarios {
+  with_tool(() => {
+    input = "{nightly}\njob slow 0,1 9 * * * takes=2m uses=db pinned"
+    output = run_command("--year 2027 --top 1", input: input).stdout
+    expect output.contains("  slow  2m     1m            365    Fri 2027-01-01 09:01\n")
+    expect output.contains("  and 1 more\n")
+    expect run_command("jobs --top 0").exit_code == 2
   })
 }
 

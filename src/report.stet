@@ -4,12 +4,16 @@ import ./calendar { Calendar }
 import ./jobs { Workload }
 import ./load
 import ./minutes
+import ./pileups
 
-pub fn write(workload: Workload, calendar: Calendar) -> Text {
+// `top` is the most pileups to list.
+pub fn write(workload: Workload, calendar: Calendar, top: Size) -> Text {
   runs = workload.jobs.sum(job => job.schedule.run_count(calendar))
   sections = [
     "{calendar.year}, in UTC: {counted(workload.jobs.size, "job")}, {counted(runs, "run")}\n",
     resources(workload, calendar),
+    self_overlaps(workload, calendar),
+    worst_pileups("Worst pileups", workload, calendar, top),
   ]
 
   sections.join("\n")
@@ -23,6 +27,33 @@ fn resources(workload: Workload, calendar: Calendar) -> Text {
   })
 
   section("Resources", ["resource", "capacity", "peak", "overloaded for"], rows)
+}
+
+fn self_overlaps(workload: Workload, calendar: Calendar) -> Text {
+  rows = workload.jobs.filter_map(job => {
+    overlap = try job.self_overlap(calendar)
+    (length, gap) = (minutes.format(job.length), minutes.format(overlap.shortest_gap))
+    row([job.name, length, gap, "{overlap.times}", calendar.format(overlap.first)])
+  })
+
+  section("Jobs that overlap themselves", ["job", "takes", "shortest gap", "times", "first"], rows)
+}
+
+fn worst_pileups(title: Str, workload: Workload, calendar: Calendar, top: Size) -> Text {
+  found = pileups.find(workload, calendar)
+  rows = found.first_items(top).map(pileup => {
+    row([
+      pileup.resource.name,
+      "{pileup.load} of {pileup.resource.capacity}",
+      "{pileup.times}",
+      minutes.format(pileup.minutes),
+      calendar.format(pileup.first),
+      pileup.job_names(workload.jobs, calendar).join(" "),
+    ])
+  })
+
+  listed = section(title, ["resource", "load", "times", "in all", "first", "jobs"], rows)
+  if found.size > top { "{listed}  and {found.size - top} more\n" } else { listed }
 }
 
 fn section(title: Str, headings: [Str], rows: [List<Text>]) -> Text {

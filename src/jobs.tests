@@ -1,0 +1,22 @@
+import ./job_file
+
+fn overlap_of(job: Str) -> SelfOverlap? {
+  job_file.parse("job a {job} pinned").jobs[0].self_overlap(Calendar.of(2027))
+}
+
+test "a job overlaps itself only if a run outlasts the gap to the next" {
+  expect overlap_of("0 * * * * takes=60m") is none
+  expect overlap_of("0 * * * * takes=61m")
+    == SelfOverlap { first: 0, times: 8760, shortest_gap: 60 }
+  expect overlap_of("0 0 31 4 * takes=366d") is none
+}
+
+test "an uneven step leaves a short gap at the end of the hour" {
+  expect overlap_of("*/25 0,1 * * * takes=15m")
+    == SelfOverlap { first: 60, times: 365, shortest_gap: 10 }
+}
+
+test "February makes a monthly job's shortest gap" {
+  expect overlap_of("0 0 1 * * takes=29d")
+    == SelfOverlap { first: 59 * 1440, times: 1, shortest_gap: 28 * 1440 }
+}
