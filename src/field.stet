@@ -70,3 +70,36 @@ pub fn Field.has(self, value: Int) -> Bool { @values.any(each => each == value) 
 
 // Cron goes by this, and not by the values, when it combines the day and the weekday.
 pub fn Field.is_starred(self) -> Bool { @text.starts_with("*") }
+
+// How many different values there are.
+fn Unit.count(self) -> Int {
+  if self is :weekday { 7 } else { @high - @low + 1 }
+}
+
+pub fn Field.is_full(self) -> Bool { @values.size == @unit.count() }
+
+// Adds to each value, going round from the unit's last value to its first.
+pub fn Field.rotated(self, amount: Int) -> Field {
+  values =
+    @values.map(value => @unit.low + (value - @unit.low + amount).floor_mod(@unit.count())).sorted()
+  if values == @values.map(value => Int(value)) { return self }
+  Field.parse(@unit, write_values(values)) catch e { panic("a rotated field is valid: {e}") }
+}
+
+// Writes rising values briefly, and never with a star.
+fn write_values(values: [Int]) -> Text {
+  if values.size > 3 {
+    step = values[1] - values[0]
+    is_even = every at in 1..values.size { values[at] - values[at - 1] == step }
+    if is_even and step > 1 { return "{values[0]}-{values[values.size - 1]}/{step}" }
+  }
+
+  var items = List<Text>(), first = 0
+  for at, value in values {
+    if values.get(at + 1) == value + 1 { continue }
+    items.push(if at == first { "{value}" } else { "{values[first]}-{value}" })
+    first = at + 1
+  }
+
+  items.join(",")
+}

@@ -14,3 +14,17 @@ test "a field that cron wouldn't take is refused" {
 
 expect Field.parse(:day, "0") fails InvalidField { .. }
 expect Field.parse(:minute, "*/99999999999999999999") fails InvalidField { .. }
+
+expect Field.parse(:minute, "*/15").rotated(7).text == "7-52/15"
+expect Field.parse(:hour, "0-2,12").rotated(-1).text == "0-1,11,23"
+expect Field.parse(:weekday, "mon-fri").rotated(2).text == "0,3-6"
+
+test "a field that comes round to the same values keeps its text" {
+  expect Field.parse(:minute, "*/15").rotated(30).text == "*/15"
+  expect Field.parse(:weekday, "Mon").rotated(0).text == "Mon"
+}
+
+test "written values read back the same" (values: List<Value>, one_more: Value) {
+  rising = Set.of(values + [one_more]).keys().sorted()
+  expect Field.parse(:minute, write_values(rising.map(value => Int(value)))).values == rising
+}

@@ -22,3 +22,69 @@ test "the runs are those that Stet's own cron finds" (sample: Sample, year: Samp
   expect schedule_of(sample.text()).starts(calendar, from, to)
     == model.starts(sample.text(), year.number, from, to)
 }
+
+fn moved(text: Str, shift: Int) -> Text? { schedule_of(text).shifted(shift).map(new => "{new}") }
+
+test "a shift carries into the hour, the weekday and the date" {
+  expect moved("0 0 * * *", -15) == "45 23 * * *"
+  expect moved("30 23 * * mon-fri", 45) == "15 0 * * 2-6"
+  expect moved("0 0 15 * *", -1) == "59 23 14 * *"
+  expect moved("0 0 15 * sun", -60) == "0 23 14 * 6"
+  expect moved("0 23 30 1,12 *", 60) == "0 0 31 1,12 *"
+  expect moved("0,30 * * * *", -5) == "25,55 * * * *"
+  expect moved("0 */12 * * *", -60) == "0 11,23 * * *"
+  expect moved("0 0 1 JAN *", 90) == "30 1 1 JAN *"
+}
+
+test "a shift that would add, lose or misplace a run is refused" {
+  expect moved("0 23 30 * *", 60) is none  // There's no April 31.
+  expect moved("0 0 31 * *", -60) is none  // There is an April 30.
+  expect moved("0 23 28 2 *", 60) is none
+  expect moved("0 0 1 * *", -1) is none
+  expect moved("0,30 9 * * *", -5) is none
+  expect moved("0 0,12 * * mon", -5) is none
+  expect moved("0 0 * jun *", -5) is none
+  expect moved("0 0 * jun mon", -5) is none
+  expect moved("0 23 */20 * mon", 60) is none  // `2,22 * 2` would take either day.
+}
+
+// A shift of up to a week either way, which is often a whole number of hours or days.
+data Shift { days: ShiftDays, rest: Rest }
+type ShiftDays = Int where -7 <= it <= 7
+
+table Rest     | minutes: Int {
+  nothing      | 0
+  one          | 1
+  some_minutes | 25
+  almost_hour  | 59
+  hour         | 60
+  half_day     | 725
+  late         | 1380
+  last         | 1439
+}
+
+test "a shifted schedule has the same runs, each moved by the shift" (
+  sample: Sample,
+  given: Shift,
+) {
+  shift = given.days * minutes_per_day + given.rest.minutes
+  revised = moved(sample.text(), shift) else return
+  end = (365 + 366) * minutes_per_day
+  expect model.starts(revised, 2027, shift, end + shift)
+    == model.starts(sample.text(), 2027, 0, end).map(start => start + shift)
+}
+
+test "the same holds for every way of choosing days" {
+  shift = each(-7, -1, 1, 2) * minutes_per_day
+  end = (365 + 366) * minutes_per_day
+  for days in samples.Days.all {
+    for months in samples.Months.all {
+      for weekdays in samples.Weekdays.all {
+        text = "0 0 {days.text} {months.text} {weekdays.text}"
+        revised = moved(text, shift) else continue
+        expect model.starts(revised, 2027, shift, end + shift)
+          == model.starts(text, 2027, 0, end).map(start => start + shift)
+      }
+    }
+  }
+}
