@@ -1,0 +1,103 @@
+// Revised schedules that keep the program's promises. The search for shifts isn't trusted: its
+// answer is checked here against freshly expanded schedules, and no Proposal can be made without
+// that check.
+import ./calendar { Calendar }
+import ./jobs { Job, Resource, Workload }
+import ./load { load_at }
+
+pub type Proposal {
+  pub readonly calendar: Calendar,
+  pub readonly before: Workload,
+  pub readonly after: Workload,
+  pub readonly shifts: List<Int>,  // How many minutes later each job starts.
+}
+  claim @after.resources == @before.resources
+  claim @after.jobs.size == @before.jobs.size and @shifts.size == @before.jobs.size
+  claim every at in 0..@shifts.size {
+    is_fair_move(@before.jobs[at], @after.jobs[at], @shifts[at], @calendar)
+  }
+  claim every resource in @before.resources {
+    peak_is_no_higher(@before.jobs, @after.jobs, resource.name, @calendar)
+  }
+
+spec fn is_fair_move(before: Job, after: Job, shift: Int, calendar: Calendar) -> Bool {
+  // Only the schedule changes.
+  identical(after, Job { ..before, schedule: after.schedule })
+    // A pinned job never moves, and no other moves beyond its allowance.
+    and match before.allowance {
+      :pinned => shift == 0 and after.schedule == before.schedule
+      :movable(earlier, later) => -earlier <= shift <= later
+    }
+    // The shift is what really happens to each run.
+    and is_shifted(
+      before.schedule.starts(calendar, -shift, calendar.length - shift),
+      after.schedule.starts(calendar, 0, calendar.length),
+      shift,
+    )
+    // Each job keeps exactly the same number of runs.
+    and after.schedule.run_count(calendar) == before.schedule.run_count(calendar)
+}
+
+spec fn is_shifted(before: [Int], after: [Int], shift: Int) -> Bool {
+  after.size == before.size and every at in 0..before.size { after[at] == before[at] + shift }
+}
+
+// Some minute of the year was at least as busy as every minute is now.
+spec fn peak_is_no_higher(before: [Job], after: [Job], resource: Str, calendar: Calendar) -> Bool {
+  any busiest in 0..calendar.length {
+    every minute in 0..calendar.length {
+      load_at(after, resource, calendar, minute) <= load_at(before, resource, calendar, busiest)
+    }
+  }
+}
+
+// Applies a shift to each job. Returns none if that would break a promise.
+pub fn Proposal.checked(before: Workload, shifts: [Int], calendar: Calendar) -> Proposal? {
+  require shifts.size == before.jobs.size
+  claim if result is some(proposal) {
+    identical(proposal.before, before)
+      and proposal.calendar == calendar
+      and proposal.shifts == shifts
+  }
+
+  var jobs = List<Job>()
+  for at, job in before.jobs {
+    invariant jobs.size == at
+    invariant every done in 0..at {
+      is_fair_move(before.jobs[done], jobs[done], shifts[done], calendar)
+    }
+
+    jobs.push(try moved(job, shifts[at], calendar))
+  }
+
+  for resource in before.resources {
+    if raises_peak(before.jobs, jobs, resource.name, calendar) { return none }
+  }
+
+  Proposal { calendar, before, after: Workload { resources: before.resources, jobs }, shifts }
+}
+
+fn moved(job: Job, shift: Int, calendar: Calendar) -> Job? {
+  claim if result is some(after) { is_fair_move(job, after, shift, calendar) }
+
+  schedule = match job.allowance {
+    _ if shift == 0 => job.schedule
+    :movable(earlier, later) if -earlier <= shift <= later => try job.schedule.shifted(shift)
+    else => return none
+  }
+
+  expected = job.schedule.starts(calendar, -shift, calendar.length - shift)
+  if schedule.starts(calendar, 0, calendar.length) != expected.map(start => start + shift) {
+    return none
+  }
+
+  if schedule.run_count(calendar) != job.schedule.run_count(calendar) { return none }
+  Job { ..job, schedule }
+}
+
+fn raises_peak(before: [Job], after: [Job], resource: Str, calendar: Calendar) -> Bool {
+  claim result == not peak_is_no_higher(before, after, resource, calendar)
+
+  load.peak(load.timeline(after, resource, calendar))
+    > load.peak(load.timeline(before, resource, calendar))
+}

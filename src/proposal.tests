@@ -1,0 +1,30 @@
+import ./job_file
+
+const text = """
+  resource db 1
+  job pinned 0 0 * * *   takes=30m uses=db pinned
+  job later  0 1 * * *   takes=30m uses=db move=+1h
+  job either 0 3 * * *   takes=30m uses=db move=2h
+  job friday 0 0 * * fri takes=5m move=1h
+  job first  0 0 1 * *   takes=5m move=1h
+  """
+
+fn check(shifts: [Int]) -> Proposal? {
+  Proposal.checked(job_file.parse(text), shifts, Calendar.of(2027))
+}
+
+test "shifts that keep every promise are applied" {
+  proposal = check([0, 60, -30, 5, 60]) else panic("they were refused")
+  expect proposal.after.jobs.map(job => "{job.schedule}")
+    == ["0 0 * * *", "0 2 * * *", "30 2 * * *", "5 0 * * fri", "0 1 1 * *"]
+}
+
+test "a pinned job can't move" { expect check([each(-1, 1), 0, 0, 0, 0]) is none }
+test "a job can't pass its allowance" { expect check([0, each(-1, 61), 0, 0, 0]) is none }
+test "a peak can't rise" { expect check([0, 60, -31, 0, 0]) is none }
+test "a shift needs a schedule that says it" { expect check([0, 0, 0, 0, -1]) is none }
+
+test "a run can't be lost over the new year" {
+  // 2027 has 53 Fridays, and 52 Thursdays.
+  expect check([0, 0, 0, -1, 0]) is none
+}
