@@ -1,0 +1,92 @@
+// The search's working copy of one resource's load, and what it would cost to put a job at each of
+// its shifts.
+//
+// A resource's *strain* is the square of its load above capacity, summed over the year's minutes.
+// Squaring makes two small overloads better than one large one.
+import ./load
+
+// From `from` up to but not including `to`, this many of a job's runs are going.
+pub data Span { from: Int, to: Int, runs: Int }
+
+// Returns the spans in which any run is going, in order. `starts` has to be in order too.
+pub fn spans_of(starts: [Int], length: Int) -> List<Span> {
+  var spans = List<Span>(), started = 0, ended = 0, from = 0
+  while ended < starts.size {
+    next_end = starts[ended] + length
+    to = if started < starts.size { min(starts[started], next_end) } else { next_end }
+    if started > ended { spans.push(Span { from, to, runs: started - ended }) }
+    if started < starts.size and starts[started] == to { started += 1 }
+    if next_end == to { ended += 1 }
+    from = to
+  }
+
+  spans
+}
+
+pub type Usage {
+  capacity: Int,
+  ceiling: Int,  // The peak before any job moved.
+  loads: List<Int>,
+}
+
+pub fn Usage.new(capacity: Int, take loads: List<Int>) -> Usage {
+  Usage { capacity, ceiling: load.peak(loads), loads }
+}
+
+// Adds a job's runs, or with a negative amount takes them away.
+pub fn Usage.add(edit self, spans: [Span], shift: Int, amount: Int) {
+  for span in spans {
+    (from, to) = @within_year(span, shift)
+    for edit each_load in @loads[from..to] { each_load += span.runs * amount }
+  }
+}
+
+pub fn Usage.is_overloaded_during(self, spans: [Span], shift: Int) -> Bool {
+  spans.any(span => {
+    (from, to) = @within_year(span, shift)
+    @loads[from..to].any(each_load => each_load > @capacity)
+  })
+}
+
+fn Usage.within_year(self, span: Span, shift: Int) -> (Int, Int) {
+  ((span.from + shift).clamp(0, @loads.size), (span.to + shift).clamp(0, @loads.size))
+}
+
+// What a job adds: strain, and minutes above the ceiling. These are exact, so that equally good
+// shifts tie and the smallest wins.
+data Harm { strain: i128 = 0, breaches: Int = 0 }
+
+// Returns the strain that adding a job at each shift would add, in units of the capacity squared.
+// It's infinite where the load would pass the ceiling.
+pub fn Usage.costs(self, spans: [Span], shifts: [Int], amount: Int) -> List<F64> {
+  var costs = List<F64>(), harm = Harm {}
+  for at, shift in shifts {
+    if at > 0 and shifts[at - 1] == shift - 1 {
+      // One minute later, each span has only lost its first minute and gained a last one.
+      for span in spans {
+        @count(edit harm, span.from + shift - 1, span.runs * amount, -1)
+        @count(edit harm, span.to + shift - 1, span.runs * amount, 1)
+      }
+    } else {
+      harm = Harm {}
+      for span in spans {
+        for minute in span.from + shift..span.to + shift {
+          @count(edit harm, minute, span.runs * amount, 1)
+        }
+      }
+    }
+
+    cost = F64(harm.strain) / (F64(@capacity) * F64(@capacity))
+    costs.push(if harm.breaches > 0 { F64.infinity() } else { cost })
+  }
+
+  costs
+}
+
+// Adds to `harm` what an extra load does in one minute, or with a sign of -1 takes that away.
+inline fn Usage.count(self, edit harm: Harm, minute: Int, extra: Int, sign: Int) {
+  before = @loads.get(minute) else return  // Only the year's own minutes are judged.
+  (excess_before, excess) = (max(before - @capacity, 0), max(before + extra - @capacity, 0))
+  harm.strain += i128(sign * (excess - excess_before)) * (excess + excess_before)
+  harm.breaches += sign * Int(before + extra > @ceiling)
+}
