@@ -1,0 +1,108 @@
+// Looks for small shifts that relieve the pileups. Each job in turn goes to the shift that adds the
+// least strain, with the others where they are, until none wants to move.
+import ./calendar { Calendar, minutes_per_day }
+import ./jobs { Job, Workload }
+import ./load
+import ./proposal { Proposal }
+import ./usage { Usage, spans_of }
+
+// Shifts are meant to be small, so none is tried beyond this, whatever the allowance.
+const farthest_shift = 7 * minutes_per_day
+
+// Each round improves on the last, and by this many there's little left to gain.
+const max_rounds = 20
+
+// A job that has somewhere to go. `choices` are its shifts, in order, and include 0.
+data Mover { index: Size, choices: List<Int> }
+
+pub fn propose(workload: Workload, calendar: Calendar) -> Proposal {
+  claim identical(result.before, workload) and result.calendar == calendar
+
+  Proposal.checked(workload, find_shifts(workload, calendar), calendar)
+    else panic("the search broke a promise")
+}
+
+fn find_shifts(workload: Workload, calendar: Calendar) -> List<Int> {
+  var usages = Map.of(workload.resources, resource => {
+    (resource.name, Usage(resource.capacity, load.timeline(workload.jobs, resource.name, calendar)))
+  })
+
+  var movers = List<Mover>()
+  for index, job in workload.jobs {
+    choices = choices_for(job, calendar)
+    if choices.size > 1 { movers.push(Mover { index, choices }) }
+  }
+
+  // The jobs with the least freedom go first, or others would take the only places they can reach.
+  movers.sort_by(mover => (mover.choices.size, -workload.jobs[mover.index].length))
+
+  var shifts = List.filled(workload.jobs.size, 0)
+  for _ in 0..max_rounds {
+    previous = copy shifts
+    for mover in movers {
+      job = workload.jobs[mover.index]
+      shifts[mover.index] =
+        move_to_best(edit usages, job, shifts[mover.index], mover.choices, calendar)
+    }
+
+    if shifts == previous { break }
+  }
+
+  shifts
+}
+
+// Returns the shifts that are allowed, can be written as a schedule and keep the number of runs. Of
+// those that give the same schedule, only the smallest is kept.
+fn choices_for(job: Job, calendar: Calendar) -> List<Int> {
+  :movable(earlier, later) = job.allowance else return [0]
+  reach = min(max(earlier, later), farthest_shift)
+  starts = job.schedule.starts(calendar, -reach, calendar.length + reach)
+  var choices: List<Int> = [0], seen = Set.of(["{job.schedule}"])
+  for distance in 1..=reach {
+    for shift in [distance, -distance] {
+      if shift < -earlier or shift > later { continue }
+      if runs_in_year(starts, shift, calendar) != runs_in_year(starts, 0, calendar) { continue }
+      schedule = job.schedule.shifted(shift) else continue
+      if seen.add("{schedule}") { choices.push(shift) }
+    }
+  }
+
+  choices.sorted()
+}
+
+fn runs_in_year(starts: [Int], shift: Int, calendar: Calendar) -> Int {
+  starts.partition_point(start => start + shift < calendar.length)
+    - starts.partition_point(start => start + shift < 0)
+}
+
+// Moves a job's load from its present shift to its best one, and returns that.
+fn move_to_best(
+  edit usages: Map<Text, Usage>,
+  job: Job,
+  present: Int,
+  choices: [Int],
+  calendar: Calendar,
+) -> Int {
+  // These are the runs that some choice would put in the year.
+  (earliest, latest) = (choices[0], choices[choices.size - 1])
+  starts = job.schedule.starts(calendar, 1 - job.length - latest, calendar.length - earliest)
+  spans = spans_of(starts, job.length)
+  if present == 0 and not job.uses.any((name, _) => usages[name].is_overloaded_during(spans, 0)) {
+    return 0
+  }
+
+  var costs = List.filled(choices.size, 0.0)
+  for name, amount in job.uses {
+    usages[name].add(spans, present, -amount)
+    for at, cost in usages[name].costs(spans, choices, amount) { costs[at] += cost }
+  }
+
+  // The present shift is under every ceiling, so the best one is too. A tie goes to the smaller
+  // shift, which also brings a job back once the others have made room, and then to the later one.
+  (_, best) = List
+      .filled_by(choices.size, at => (costs[at], choices[at]))
+      .min_by(((cost, shift)) => (cost, shift.abs(), -shift))
+    else panic("0 is always a choice")
+  for name, amount in job.uses { usages[name].add(spans, best, amount) }
+  best
+}

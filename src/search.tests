@@ -1,0 +1,88 @@
+import ./job_file
+import ./model
+import ./samples { SampleJobs, SampleYear, capacities, file_of }
+
+fn shifts_for(jobs: [Str]) -> List<Int> {
+  var text = "resource db 1\nresource net 10\n"
+  for at, job in jobs { text.add("job job{at} {job}\n") }
+  propose(job_file.parse(text), Calendar.of(2027)).shifts
+}
+
+const midnight = "0 0 * * * takes=30m uses=db"
+
+test "a job moves just far enough, and later if that's as good" {
+  expect shifts_for(["{midnight} pinned", "{midnight} move=2h"]) == [0, 30]
+  expect shifts_for(["{midnight} pinned", "{midnight} move=-2h"]) == [0, -30]
+  expect shifts_for(["{midnight} pinned", "{midnight} move=10m"]) == [0, 10]
+  expect shifts_for(["{midnight} pinned", "{midnight} move=9999d"]) == [0, 30]
+}
+
+test "nothing moves if nothing is overloaded, or if moving wouldn't help" {
+  expect shifts_for(["0 0 * * * takes=1h uses=net:5 move=2h"; 2]) == [0, 0]
+  expect shifts_for(["0 0 * * * takes=1h uses=db:2 move=2h"]) == [0]
+  expect shifts_for(["* * * * * takes=1m uses=db move=1h", "{midnight} move=2h"]) == [0, 0]
+}
+
+test "the nearest places go to the jobs that can reach no others" {
+  jobs = ["move=1h", "move=1h", "move=30m", "move=30m", "pinned"].map(move => "{midnight} {move}")
+  expect shifts_for(jobs.map(job => job[..])) == [60, -60, 30, -30, 0]
+}
+
+test "frequent jobs take turns" {
+  expect shifts_for(["*/15 * * * * takes=5m uses=db move=1h"; 3]) == [5, -5, 0]
+}
+
+test "a weekly job can move to another day" {
+  all_day = "0 0 * * mon takes=1d uses=db"
+  expect shifts_for(["{all_day} pinned", "{all_day} move=2d"]) == [0, 1440]
+}
+
+test "relieving one resource doesn't raise another's peak, even below its capacity" {
+  expect shifts_for([
+    "{midnight} pinned",
+    "0 0 * * * takes=30m uses=db,net:2 move=+1h",
+    "40 0 * * * takes=2h uses=net:2 pinned",
+  ]) == [0, 10, 0]
+}
+
+test "a job doesn't move to a date that some months lack" {
+  late = "0 23 30 * * takes=1h uses=db"
+  expect shifts_for(["{late} pinned", "{late} move=+2h"]) == [0, 59]
+}
+
+test "a job doesn't lose a run over the new year" {
+  friday = "0 0 * * fri takes=30m uses=db"
+  expect shifts_for(["{friday} pinned", "{friday} move=-2h"]) == [0, 0]
+}
+
+fn strain(loads: [Int], capacity: Int) -> F64 {
+  F64(loads.sum(each => max(each - capacity, 0).pow(2))) / F64(capacity * capacity)
+}
+
+test "by the model, the printed schedules keep every promise and add no strain" (
+  jobs: SampleJobs,
+  sample_year: SampleYear,
+) {
+  year = sample_year.number
+  end = model.year_length(year)
+  proposal = propose(job_file.parse(file_of(jobs)), Calendar.of(year))
+  before = jobs.map(job => job.schedule.text())
+  after = proposal.after.jobs.map(job => "{job.schedule}")
+  for at, job in jobs {
+    shift = proposal.shifts[at]
+    expect -job.move.earlier <= shift <= job.move.later
+    if shift == 0 { expect after[at] == before[at] }
+    starts = model.starts(before[at], year, 0, end)
+    expect model.starts(after[at], year, shift, end + shift) == starts.map(start => start + shift)
+    expect model.starts(after[at], year, 0, end).size == starts.size
+  }
+
+  var relief = 0.0
+  for (name, capacity) in capacities {
+    (was, now) = (model.loads(jobs, before, name, year), model.loads(jobs, after, name, year))
+    expect (now.max() else 0) <= (was.max() else 0)
+    relief += strain(was, capacity) - strain(now, capacity)
+  }
+
+  expect relief > 0.0 or after == before
+}
