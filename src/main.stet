@@ -1,6 +1,6 @@
 // spread [FILE] [--year YEAR] [--top N]
 //
-// Reads a job file, and prints what its schedules do to the resources that they share.
+// Reads a job file, and prints revised schedules and the worst pileups that remain.
 import cli
 import io
 import system
@@ -8,6 +8,7 @@ import time
 import ./calendar { Calendar, Year }
 import ./job_file
 import ./report
+import ./search
 
 // Finds where scheduled jobs overload shared resources, and suggests small shifts.
 data Options {
@@ -40,7 +41,7 @@ fn run(options: Options) {
     fail Failure { exit_code: 2, message: "can't make a calendar for {year}: {e}" }
   }
 
-  text = report.write(workload, calendar, options.top)
+  text = report.write(search.propose(workload, calendar), options.top)
   io.with_stdout(add => add(text)) catch e {
     fail Failure { exit_code: 3, message: "the output is incomplete: {e}" }
   }

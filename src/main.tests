@@ -4,7 +4,7 @@ import server/scenarios { CommandResult, run_command, start_command }
 const nightly = """
   resource db 1
   job billing 0 0 * * * takes=30m uses=db pinned
-  job backup  0 0 * * * takes=45m uses=db move=1h
+  job backup  0 0 * * * takes=45m uses=db move=20m
   """
 
 fn with_tool(scene: fn()) {
@@ -15,15 +15,23 @@ test "the report on two nightly jobs" with scenarios {
   expected = """
     2027, in UTC: 2 jobs, 730 runs
 
+    Worst pileups as scheduled:
+      resource  load    times  in all    first                 jobs
+      db        2 of 1  365    7d14h30m  Fri 2027-01-01 00:00  billing backup
+
+    Revised schedules:
+      job     was        now         shift      runs
+      backup  0 0 * * *  20 0 * * *  20m later  365
+
     Resources:
-      resource  capacity  peak  overloaded for
-      db        1         2     7d14h30m
+      resource  capacity  peak    overloaded for
+      db        1         2 -> 2  7d14h30m -> 2d12h50m
 
     Jobs that overlap themselves: none
 
-    Worst pileups:
+    Worst remaining pileups:
       resource  load    times  in all    first                 jobs
-      db        2 of 1  365    7d14h30m  Fri 2027-01-01 00:00  billing backup
+      db        2 of 1  365    2d12h50m  Fri 2027-01-01 00:20  billing backup
 
     """
   with_tool(() => {

@@ -1,32 +1,63 @@
 // What the command prints.
 import unicode
 import ./calendar { Calendar }
-import ./jobs { Workload }
+import ./jobs { Resource, Workload }
 import ./load
 import ./minutes
 import ./pileups
+import ./proposal { Proposal }
 
 // `top` is the most pileups to list.
-pub fn write(workload: Workload, calendar: Calendar, top: Size) -> Text {
-  runs = workload.jobs.sum(job => job.schedule.run_count(calendar))
+pub fn write(proposal: Proposal, top: Size) -> Text {
   sections = [
-    "{calendar.year}, in UTC: {counted(workload.jobs.size, "job")}, {counted(runs, "run")}\n",
-    resources(workload, calendar),
-    self_overlaps(workload, calendar),
-    worst_pileups("Worst pileups", workload, calendar, top),
+    summary(proposal),
+    worst_pileups("Worst pileups as scheduled", proposal.before, proposal.calendar, top),
+    revised_schedules(proposal),
+    resources(proposal),
+    self_overlaps(proposal.after, proposal.calendar),
+    worst_pileups("Worst remaining pileups", proposal.after, proposal.calendar, top),
   ]
 
   sections.join("\n")
 }
 
-fn resources(workload: Workload, calendar: Calendar) -> Text {
-  rows = workload.resources.map(resource => {
-    loads = load.timeline(workload.jobs, resource.name, calendar)
-    overloaded = minutes.format(loads.count(each => each > resource.capacity))
-    row([resource.name, "{resource.capacity}", "{load.peak(loads)}", overloaded])
+fn summary(proposal: Proposal) -> Text {
+  jobs = counted(proposal.before.jobs.size, "job")
+  runs = counted(proposal.before.jobs.sum(job => job.schedule.run_count(proposal.calendar)), "run")
+  "{proposal.calendar.year}, in UTC: {jobs}, {runs}\n"
+}
+
+fn revised_schedules(proposal: Proposal) -> Text {
+  var rows = List<List<Text>>()
+  for at, shift in proposal.shifts {
+    if shift == 0 { continue }
+    (before, after) = (proposal.before.jobs[at], proposal.after.jobs[at])
+    change = "{minutes.format(shift.abs())} {if shift > 0 { "later" } else { "earlier" }}"
+    runs = after.schedule.run_count(proposal.calendar)
+    rows.push(row([after.name, "{before.schedule}", "{after.schedule}", change, "{runs}"]))
+  }
+
+  section("Revised schedules", ["job", "was", "now", "shift", "runs"], rows)
+}
+
+fn resources(proposal: Proposal) -> Text {
+  rows = proposal.before.resources.map(resource => {
+    (old_peak, old_time) = peak_and_overload(resource, proposal.before, proposal.calendar)
+    (new_peak, new_time) = peak_and_overload(resource, proposal.after, proposal.calendar)
+    row([
+      resource.name,
+      "{resource.capacity}",
+      "{old_peak} -> {new_peak}",
+      "{old_time} -> {new_time}",
+    ])
   })
 
   section("Resources", ["resource", "capacity", "peak", "overloaded for"], rows)
+}
+
+fn peak_and_overload(resource: Resource, workload: Workload, calendar: Calendar) -> (Int, Text) {
+  loads = load.timeline(workload.jobs, resource.name, calendar)
+  (load.peak(loads), minutes.format(loads.count(each => each > resource.capacity)))
 }
 
 fn self_overlaps(workload: Workload, calendar: Calendar) -> Text {
