@@ -51,6 +51,15 @@ test "pileups that aren't listed are counted" with scenarios {
   })
 }
 
+test "a job that never runs is pointed out" with scenarios {
+  input = "job leap 0 0 29 2 * takes=1m pinned"
+  listed = "Jobs whose dates don't exist in 2027:\n  job   schedule\n  leap  0 0 29 2 *\n"
+  with_tool(() => {
+    expect run_command("--year 2027", input: input).stdout.contains(listed)
+    expect not run_command("--year 2028", input: input).stdout.contains("don't exist")
+  })
+}
+
 test "the year is this one unless it's given" with scenarios {
   with_tool(() => expect run_command("jobs").stdout.starts_with("{time.date(Clock.now()).year}, "))
 }

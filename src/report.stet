@@ -22,9 +22,17 @@ pub fn write(proposal: Proposal, top: Size) -> Text {
 }
 
 fn summary(proposal: Proposal) -> Text {
-  jobs = counted(proposal.before.jobs.size, "job")
-  runs = counted(proposal.before.jobs.sum(job => job.schedule.run_count(proposal.calendar)), "run")
-  "{proposal.calendar.year}, in UTC: {jobs}, {runs}\n"
+  (jobs, year) = (proposal.before.jobs, proposal.calendar.year)
+  var runs = 0, idle = List<List<Text>>()
+  for job in jobs {
+    count = job.schedule.run_count(proposal.calendar)
+    runs += count
+    if count == 0 { idle.push(row([job.name, "{job.schedule}"])) }
+  }
+
+  line = "{year}, in UTC: {counted(jobs.size, "job")}, {counted(runs, "run")}\n"
+  if idle.is_empty() { return line }
+  "{line}\n" + section("Jobs whose dates don't exist in {year}", ["job", "schedule"], idle)
 }
 
 fn revised_schedules(proposal: Proposal) -> Text {
