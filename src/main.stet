@@ -17,7 +17,7 @@ data Options {
   top: Top = 10,          // how many pileups to list
 }
 
-type Top = Size where it >= 1
+type Top = Int where it >= 1
 
 Options is cli.Cli { file as "FILE", year as "--year YEAR", top as "--top N" }
 

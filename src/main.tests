@@ -47,6 +47,7 @@ test "pileups that aren't listed are counted" with scenarios {
     output = run_command("--year 2027 --top 1", input: input).stdout
     expect output.contains("  slow  2m     1m            365    Fri 2027-01-01 09:01\n")
     expect output.contains("  and 1 more\n")
+    expect run_command("jobs --top 9223372036854775807") == run_command("jobs")
     expect run_command("jobs --top 0").exit_code == 2
   })
 }

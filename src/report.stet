@@ -8,7 +8,7 @@ import ./pileups
 import ./proposal { Proposal }
 
 // `top` is the most pileups to list.
-pub fn write(proposal: Proposal, top: Size) -> Text {
+pub fn write(proposal: Proposal, top: Int) -> Text {
   sections = [
     summary(proposal),
     worst_pileups("Worst pileups as scheduled", proposal.before, proposal.calendar, top),
@@ -78,9 +78,9 @@ fn self_overlaps(workload: Workload, calendar: Calendar) -> Text {
   section("Jobs that overlap themselves", ["job", "takes", "shortest gap", "times", "first"], rows)
 }
 
-fn worst_pileups(title: Str, workload: Workload, calendar: Calendar, top: Size) -> Text {
+fn worst_pileups(title: Str, workload: Workload, calendar: Calendar, top: Int) -> Text {
   found = pileups.find(workload, calendar)
-  rows = found.first_items(top).map(pileup => {
+  rows = found[..min(top, found.size)].map(pileup => {
     row([
       pileup.resource.name,
       "{pileup.load} of {pileup.resource.capacity}",
