@@ -1,0 +1,35 @@
+#!/bin/sh
+# Runs the built program, $PROGRAM, on many jobs and on the largest numbers that it accepts.
+set -eu
+
+expect_line() {
+  grep -qE -- "$1" out || { echo "expected '$1', but got: $(cat out)"; exit 1; }
+}
+
+# 1,000 jobs at midnight, on 10 resources. Each resource has just enough room for its 100 jobs: two
+# at a time, in the 50 places that are 5 minutes apart.
+awk 'BEGIN {
+  for (r = 0; r < 10; r++) print "resource r" r, 2
+  for (j = 0; j < 1000; j++) print "job j" j, "0 0 * * * takes=5m move=+245m uses=r" j % 10
+}' > crowd
+"$PROGRAM" crowd --year 2028 > out
+expect_line '1,000 jobs, 366,000 runs'
+expect_line '^Worst remaining pileups: none$'
+[ "$(grep -c '100 -> 2 ' out)" = 10 ]
+
+cat > extremes <<'END'
+resource small 1
+resource large 9007199254740992
+resource tiny 1
+job huge    0 0 * * *           takes=1m   uses=tiny:9007199254740992    move=1d
+job endless * * * * *           takes=366d uses=small,large:17000000000  move=9999999d
+job yearly  0 0 1 1 *           takes=366d uses=small                    move=400d
+job often   */2 * * * mon-fri   takes=1m   uses=small                    move=7d
+job mondays 0 0-11 * * mon      takes=200d uses=small                    move=7d
+END
+for year in 1 9999; do
+  "$PROGRAM" extremes --year "$year" > out
+  expect_line '^  tiny +9007199254740992 of 1 +365 '
+  expect_line '^  large .* 8959680000000000 -> 8959680000000000 '
+  expect_line '^  endless +366d +1m +525600 '
+done
