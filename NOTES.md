@@ -15,3 +15,25 @@
 5. No job is counted as running on a date that doesn't exist, such as April 31, or on the day that
    such a date rolls forward to.
 6. A pileup that is reported is real, and no worse one is left out.
+
+## Other rules
+- A run holds its resources from its first minute until its length has passed, so another may start
+  in the minute that it ends. A load equal to the capacity isn't an overload.
+- A run belongs to the year that it starts in. One that lasts into the year from the one before adds
+  to the load, but not to the number of runs.
+- Only the year's own minutes are judged. So an overloaded run at the turn of the year may be nudged
+  across it, although that only puts part of the overload in another year.
+- A job that moves over midnight may swap a run at one end of the year for one at the other. A shift
+  that would change the count is not offered: in 2027, a Friday job can't move to Thursday.
+- A shift is only offered if moving the five fields says it exactly, in every year. So `0 0 1 * *`
+  can't move earlier, and `0 23 30 * *` can't move past midnight. Unchanged fields keep their text.
+- No shift of more than 7 days is tried, whatever the allowance.
+- The search lowers the square of each overload, as a share of capacity, summed over all minutes and
+  resources. So it may trade a short, tall pileup for longer, lower ones. Of equally good shifts it
+  takes the smallest, and then the later. It goes over the jobs at most 20 times.
+- A peak can't rise even on a resource that has capacity to spare.
+- Names are case-sensitive, have no spaces, and are unique among jobs and among resources. A
+  resource's name has no comma or colon.
+- Amounts and capacities are whole numbers from 1 to 2^53. A file is refused if the amount times the
+  minutes of a run, summed over a resource's jobs, is more than that.
+- Shorthands such as `@daily`, and `L`, `?` and `#` in a field, aren't accepted.
