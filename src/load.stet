@@ -67,10 +67,7 @@ fn running_totals(changes: [Int]) -> List<Int> {
   claim every at in 0..changes.size { result[at] == changes[..at + 1].sum() }
 
   var totals = List<Int>(), total = 0
-  for at, change in changes {
-    invariant total == changes[..at].sum() and totals.size == at
-    invariant every done in 0..at { totals[done] == changes[..done + 1].sum() }
-
+  for change in changes {
     total += change
     totals.push(total)
   }

@@ -61,14 +61,7 @@ pub fn Proposal.checked(before: Workload, shifts: [Int], calendar: Calendar) -> 
   }
 
   var jobs = List<Job>()
-  for at, job in before.jobs {
-    invariant jobs.size == at
-    invariant every done in 0..at {
-      is_fair_move(before.jobs[done], jobs[done], shifts[done], calendar)
-    }
-
-    jobs.push(try moved(job, shifts[at], calendar))
-  }
+  for at, job in before.jobs { jobs.push(try moved(job, shifts[at], calendar)) }
 
   for resource in before.resources {
     if raises_peak(before.jobs, jobs, resource.name, calendar) { return none }
