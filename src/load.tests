@@ -18,6 +18,12 @@ test "a run from the year before still counts" {
   expect timeline_of("job a 0 0 * * * takes=366d uses=db pinned").all(load => load == 366)
 }
 
+test "the longest run can last into the year from two years before" {
+  // The runs that began at the end of 2025 and of 2026 are both going on January 1.
+  loads = timeline_of("job a 59 23 31 12 * takes=366d uses=db pinned")
+  expect loads[0] == 2 and loads[1438..1440] == [2, 1]
+}
+
 test "the loads are the model's" (jobs: SampleJobs, year: SampleYear) {
   workload = job_file.parse(file_of(jobs))
   expect timeline(workload.jobs, "db", Calendar.of(year.number))
