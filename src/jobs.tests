@@ -1,4 +1,6 @@
 import ./job_file
+import ./model
+import ./samples { Sample, SampleYear }
 
 fn overlap_of(job: Str) -> SelfOverlap? {
   job_file.parse("job a {job} pinned").jobs[0].self_overlap(Calendar.of(2027))
@@ -19,4 +21,19 @@ test "an uneven step leaves a short gap at the end of the hour" {
 test "February makes a monthly job's shortest gap" {
   expect overlap_of("0 0 1 * * takes=29d")
     == SelfOverlap { first: 59 * 1440, times: 1, shortest_gap: 28 * 1440 }
+}
+
+test "a job of any length overlaps itself when the model's does" (
+  sample: Sample,
+  length: RunLength,
+  year: SampleYear,
+) {
+  job = job_file.parse("job a {sample.text()} takes={length}m pinned").jobs[0]
+  overlaps = model.self_overlaps(sample.text(), length, year.number)
+  expected = overlaps.first().map(((first, _)) => {
+    shortest_gap = overlaps.map(((_, gap)) => gap).min() else panic("there is a first")
+    SelfOverlap { first, times: overlaps.size, shortest_gap }
+  })
+
+  expect job.self_overlap(Calendar.of(year.number)) == expected
 }

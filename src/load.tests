@@ -1,6 +1,6 @@
 import ./job_file
 import ./model
-import ./samples { SampleJobs, SampleYear, file_of }
+import ./samples { Sample, SampleJobs, SampleYear, file_of }
 
 fn timeline_of(lines: Str) -> List<Int> {
   timeline(job_file.parse("resource db 1\n{lines}").jobs, "db", Calendar.of(2027))
@@ -28,4 +28,15 @@ test "the loads are the model's" (jobs: SampleJobs, year: SampleYear) {
   workload = job_file.parse(file_of(jobs))
   expect timeline(workload.jobs, "db", Calendar.of(year.number))
     == model.loads(jobs, jobs.map(job => job.schedule.text()), "db", year.number)
+}
+
+test "a run of any length is counted at both ends of the year" (
+  sample: Sample,
+  length: jobs.RunLength,
+) {
+  loads = timeline_of("job a {sample.text()} takes={length}m uses=db pinned")
+  starts = model.starts(sample.text(), 2027, -length, loads.size)
+  for minute in [0, 1, 1439, 1440, loads.size - 1] {
+    expect loads[minute] == starts.count(start => start <= minute < start + length)
+  }
 }

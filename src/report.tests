@@ -1,0 +1,117 @@
+import ./job_file
+import ./model
+import ./samples { SampleJob, SampleJobs, SampleYear, capacities, file_of }
+import ./search
+
+// Returns the lines below a section's title and headings, with one space between their words.
+fn rows_under(title: Str, report: Str) -> List<Text> {
+  found = report.split_text("\n\n").first_where(each => each.starts_with("{title}:"))
+    else return ["there is no such section"]
+  lines = found.lines()
+  lines[min(2, lines.size)..].map(line => line.words().list().join(" "))
+}
+
+fn expected_pileups(jobs: [SampleJob], schedules: [Text], year: Int, top: Int) -> List<Text> {
+  all = model.pileups(jobs, schedules, year)
+  var rows = List<Text>()
+  for pileup in all.first_items(top) {
+    var text = "{pileup.resource} {pileup.load} of {pileup.capacity} {pileup.times}"
+    text.add(" {minutes.format(pileup.minutes)} {model.format_time(year, pileup.first)}")
+    for at, runs in pileup.runs {
+      if runs > 0 { text.add(" job{at}") }
+      if runs > 1 { text.add("*{runs}") }
+    }
+
+    rows.push(text)
+  }
+
+  if all.size > top { rows.push("and {all.size - top} more") }
+  rows
+}
+
+fn expected_self_overlaps(jobs: [SampleJob], schedules: [Text], year: Int) -> List<Text> {
+  var rows = List<Text>()
+  for at, job in jobs {
+    overlaps = model.self_overlaps(schedules[at], job.length.minutes, year)
+    (first, _) = overlaps.first() else continue
+    gap = overlaps.map(((_, each)) => each).min() else continue
+    lengths = "{minutes.format(job.length.minutes)} {minutes.format(gap)}"
+    rows.push("job{at} {lengths} {overlaps.size} {model.format_time(year, first)}")
+  }
+
+  rows
+}
+
+fn expected_resources(jobs: [SampleJob], before: [Text], after: [Text], year: Int) -> List<Text> {
+  capacities[..].map(((name, capacity)) => {
+    both = [model.loads(jobs, before, name, year), model.loads(jobs, after, name, year)]
+    peaks = both.map(loads => "{loads.max() else panic("a year has minutes")}")
+    times = both.map(loads => minutes.format(loads.count(each => each > capacity)))
+    "{name} {capacity} {peaks.join(" -> ")} {times.join(" -> ")}"
+  })
+}
+
+// Only the revised schedules and their shifts come from the program. search.tests judges those.
+fn compare_with_model(jobs: [SampleJob], year: Int, top: Int) {
+  proposal = search.propose(job_file.parse(file_of(jobs)), Calendar.of(year))
+  report = write(proposal, top)
+  before = jobs.map(job => job.schedule.text())
+  after = proposal.after.jobs.map(job => "{job.schedule}")
+
+  var runs = 0, revised = List<Text>()
+  for at, shift in proposal.shifts {
+    count = model.starts(before[at], year, 0, model.year_length(year)).size
+    runs += count
+    if after[at] == before[at] { continue }
+    change = "{minutes.format(shift.abs())} {if shift < 0 { "earlier" } else { "later" }}"
+    revised.push("job{at} {before[at]} {after[at]} {change} {count}")
+  }
+
+  totals = "{jobs.size.with_noun("job", "jobs")}, {runs.with_noun("run", "runs")}"
+  expect report.starts_with("{year}, in UTC: {totals}\n")
+  expect rows_under("Worst pileups as scheduled", report)
+    == expected_pileups(jobs, before, year, top)
+  expect rows_under("Revised schedules", report) == revised
+  expect rows_under("Resources", report) == expected_resources(jobs, before, after, year)
+  expect rows_under("Jobs that overlap themselves", report)
+    == expected_self_overlaps(jobs, after, year)
+  expect rows_under("Worst remaining pileups", report) == expected_pileups(jobs, after, year, top)
+}
+
+type Top = Int where 1 <= it <= 12
+
+test "the report is the model's" (jobs: SampleJobs, year: SampleYear, top: Top) {
+  set_time_limit(120s)
+  compare_with_model(jobs, year.number, top)
+}
+
+// Generated jobs are often too few, or run on too few days, to meet.
+test "the report on a crowded year is the model's" {
+  set_time_limit(120s)
+  daily = samples.Sample {
+    minutes: :first,
+    hours: :first,
+    days: :daily,
+    months: :monthly,
+    weekdays: :daily,
+  }
+
+  job = SampleJob { schedule: daily, length: :hour, db: 1, net: 2, move: :pinned }
+  jobs = [
+    job,
+    SampleJob { ..job, schedule: samples.Sample { ..daily, minutes: :thirds }, move: :hour },
+    SampleJob { ..job, schedule: samples.Sample { ..daily, weekdays: :friday }, move: :advance },
+    SampleJob {
+      ..job,
+      schedule: samples.Sample { ..daily, days: :last, hours: :last },
+      length: :long,
+    },
+    SampleJob {
+      ..job,
+      schedule: samples.Sample { ..daily, days: :tenths },
+      db: 0,
+      move: :slightly,
+    },
+  ]
+  compare_with_model(jobs, 2028, each(3, 100))
+}
