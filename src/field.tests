@@ -28,3 +28,18 @@ test "written values read back the same" (values: List<Value>, one_more: Value) 
   rising = Set.of(values + [one_more]).keys().sorted()
   expect Field.parse(:minute, write_values(rising.map(value => Int(value)))).values == rising
 }
+
+test "each name is its number" {
+  months = "jan feb mar apr may jun jul aug sep oct nov dec".words().list()
+  for at, name in months { expect Field.parse(:month, name).values == [at + 1] }
+  for at, name in "sun mon tue wed thu fri sat".words().list() {
+    expect Field.parse(:weekday, name).values == [at]
+  }
+}
+
+test "each field ends where cron's does" {
+  (unit, low, high) =
+    each((Unit.minute, 0, 59), (:hour, 0, 23), (:day, 1, 31), (:month, 1, 12), (:weekday, 0, 7))
+  expect Field.parse(unit, "{low}-{high}").is_full()
+  expect Field.parse(unit, "{each(low - 1, high + 1)}") fails InvalidField { .. }
+}

@@ -102,3 +102,54 @@ pub fn file_of(jobs: [SampleJob]) -> Text {
 
   text
 }
+
+// The samples above are few, so that jobs meet. These can be any field that cron takes. A number is
+// brought into its field's range as it's written.
+type Number = Int where 0 <= it <= 59
+type Step = Int where 1 <= it <= 31
+
+type Item =
+  | star
+  | single(Number)
+  | range(Number, Number)
+  | stepped_star(Step)
+  | stepped_from(Number, Step)
+  | stepped_range(Number, Number, Step)
+
+type MoreItems = List<Item> where it.size <= 2
+
+pub data AnyField { first: Item, more: MoreItems }
+
+pub data AnySchedule {
+  minutes: AnyField,
+  hours: AnyField,
+  days: AnyField,
+  months: AnyField,
+  weekdays: AnyField,
+}
+
+fn within(low: Int, high: Int, number: Number) -> Int { low + number % (high - low + 1) }
+
+fn range_text(low: Int, high: Int, a: Number, b: Number) -> Text {
+  (one, other) = (within(low, high, a), within(low, high, b))
+  "{min(one, other)}-{max(one, other)}"
+}
+
+fn AnyField.text(self, low: Int, high: Int) -> Text {
+  items = ([@first] + @more).map(item => match item {
+    :star => "*"
+    :single(a) => "{within(low, high, a)}"
+    :range(a, b) => range_text(low, high, a, b)
+    :stepped_star(step) => "*/{step}"
+    :stepped_from(a, step) => "{within(low, high, a)}/{step}"
+    :stepped_range(a, b, step) => "{range_text(low, high, a, b)}/{step}"
+  })
+
+  items.join(",")
+}
+
+pub fn AnySchedule.time_text(self) -> Text { "{@minutes.text(0, 59)} {@hours.text(0, 23)}" }
+
+pub fn AnySchedule.date_text(self) -> Text {
+  "{@days.text(1, 31)} {@months.text(1, 12)} {@weekdays.text(0, 7)}"
+}

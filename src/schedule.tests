@@ -1,5 +1,5 @@
 import ./model
-import ./samples { Sample, SampleYear, schedule_of }
+import ./samples { AnySchedule, Sample, SampleYear, schedule_of }
 
 fn runs_in(year: Int, text: Str) -> Int { schedule_of(text).run_count(Calendar.of(year)) }
 
@@ -86,5 +86,24 @@ test "the same holds for every way of choosing days" {
           == model.starts(text, 2027, 0, end).map(start => start + shift)
       }
     }
+  }
+}
+
+// The times and the dates are tried apart, so that a schedule has few enough runs for the model.
+test "any fields give cron's runs, before and after a shift" (
+  any_schedule: AnySchedule,
+  given: Shift,
+) {
+  shift = given.days * minutes_per_day + given.rest.minutes
+  calendar = Calendar.of(2028)
+  for (text, end) in [
+    ("{any_schedule.time_text()} * * *", 3 * minutes_per_day),
+    ("{any_schedule.time_text()} * * sun", 8 * minutes_per_day),
+    ("30 12 {any_schedule.date_text()}", (366 + 365) * minutes_per_day),
+  ] {
+    starts = model.starts(text, 2028, 0, end)
+    expect schedule_of(text).starts(calendar, 0, end) == starts
+    revised = moved(text, shift) else continue
+    expect model.starts(revised, 2028, shift, end + shift) == starts.map(start => start + shift)
   }
 }
