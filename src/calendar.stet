@@ -1,6 +1,7 @@
 // The days of the year that is examined, and of the years around it, as timegm counts them.
 //
 // Throughout the program, a time is a number of minutes since that year began, in universal time.
+import time
 import ./timegm { Date, Midnight, Timegm, Weekday }
 
 pub const minutes_per_day = 24 * 60
@@ -8,6 +9,8 @@ pub const minutes_per_day = 24 * 60
 // Runs from before the year may last into it, and a shift may move a run across either end of it.
 const years_before = 2
 const years_after = 1
+const reach_back = years_before * 365 * minutes_per_day
+const reach_ahead = years_after * 365 * minutes_per_day
 
 pub type Year = Int where 1 <= it <= 9999
 pub type YearLength = Int where 365 * minutes_per_day <= it <= 366 * minutes_per_day
@@ -20,8 +23,40 @@ pub data Day { date: Date, weekday: Weekday, start: DayStart }
 pub type Calendar {
   pub readonly year: Year,
   pub readonly length: YearLength,
-  pub readonly days: List<Day>,  // In order, with no gaps.
+  pub readonly days: List<Day>,
 }
+  // There's no April 31.
+  claim every day in @days { exists(day.date) }
+  // No date is left out, and May 1 isn't there a second time in its place.
+  claim every at in 1..@days.size { is_day_after(@days[at - 1], @days[at]) }
+  claim every at, day in @days { day.start == @days[0].start + at * minutes_per_day }
+  // The minutes that are judged are those of the year's own dates.
+  claim every day in @days { (day.date.year == @year) == (0 <= day.start < @length) }
+  claim spans(@days, -reach_back, @length + reach_ahead)
+
+fn exists(date: Date) -> Bool { date.day <= time.days_in_month(date.year, date.month) }
+
+fn is_day_after(day: Day, next: Day) -> Bool {
+  (date, next_date) = (day.date, next.date)
+  expected = if date.day < time.days_in_month(date.year, date.month) {
+    (Int(date.year), Int(date.month), date.day + 1)
+  } else if date.month < 12 {
+    (Int(date.year), date.month + 1, 1)
+  } else {
+    (Int(date.year) + 1, 1, 1)
+  }
+
+  (Int(next_date.year), Int(next_date.month), Int(next_date.day)) == expected
+    and next.weekday == (day.weekday + 1) % 7
+}
+
+spec fn spans(days: [Day], from: Int, to: Int) -> Bool {
+  days.size > 0 and days[0].start <= from and to <= days[days.size - 1].start + minutes_per_day
+}
+
+// Whether it has a day for each minute from `from` up to `to`. Beyond its days, runs would be
+// missed.
+pub spec fn Calendar.covers(self, from: Int, to: Int) -> Bool { spans(@days, from, to) }
 
 // timegm's answers don't make a calendar.
 pub data BrokenCalendar {}
@@ -31,6 +66,8 @@ BrokenCalendar is Shown {
 }
 
 pub fn Calendar.of(year: Year) -> Calendar {
+  claim if succeeds { result.year == year }
+
   var dates = List<Date>()
   for each_year in year - years_before..=year + years_after {
     for month in 1..=12 {
@@ -55,7 +92,8 @@ fn without_rolled(asked: [Date], answers: [Midnight]) -> List<Midnight> {
   kept
 }
 
-// Nothing is proved about the C code, so this returns none unless its days are 24 hours apart.
+// Nothing is proved about the C code, so this returns none unless its days are 24 hours apart,
+// and are the real dates in order. Which weekday the first one has is taken on trust.
 fn Calendar.from_midnights(year: Year, midnights: [Midnight]) -> Calendar? {
   for at in 1..midnights.size {
     gap = midnights[at].unix_seconds.checked_sub(midnights[at - 1].unix_seconds)
@@ -70,7 +108,14 @@ fn Calendar.from_midnights(year: Year, midnights: [Midnight]) -> Calendar? {
     days.push(Day { date: midnight.date, weekday: midnight.weekday, start })
   }
 
-  Calendar { year, length: try YearLength.of(day_count * minutes_per_day), days }
+  length = try YearLength.of(day_count * minutes_per_day)
+  is_sound = days.all(
+    day => exists(day.date) and (day.date.year == year) == (0 <= day.start < length)
+  )
+    and every at in 1..days.size { is_day_after(days[at - 1], days[at]) }
+    and days[0].start <= -reach_back
+    and days[days.size - 1].start + minutes_per_day >= length + reach_ahead
+  if is_sound { Calendar { year, length, days } } else { none }
 }
 
 const weekday_names: [Str; 7] = ["Sun", "Mon", "Tue", "Wed", "Thu", "Fri", "Sat"]

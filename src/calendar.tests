@@ -28,10 +28,44 @@ test "too few answers from the C library are refused" {
   expect Calendar.of(2027) fails BrokenCalendar {}
 }
 
-test "days that aren't 24 hours apart are refused" {
-  var midnights = Calendar.of(2027).days
+fn midnights_around_2027() -> List<Midnight> {
+  Calendar.of(2027).days
     .map(day => Midnight { date: day.date, weekday: day.weekday, unix_seconds: day.start * 60 })
+}
+
+test "days that aren't 24 hours apart are refused" {
+  var midnights = midnights_around_2027()
   expect Calendar.from_midnights(2027, midnights) is not none
   midnights[800].unix_seconds += 3600
   expect Calendar.from_midnights(2027, midnights) is none
+}
+
+test "a wrong date or weekday is refused, though the days are 24 hours apart" {
+  var midnights = midnights_around_2027()
+  may_day = Date { year: 2027, month: 5, day: 1 }
+  at = midnights.find_where(midnight => midnight.date == may_day) else panic("there is a May 1")
+  right = midnights[at]
+  midnights[at] = each(
+    Midnight { ..right, date: Date { year: 2027, month: 4, day: 31 } },
+    Midnight { ..right, date: Date { year: 2027, month: 4, day: 30 } },
+    Midnight { ..right, date: Date { year: 2027, month: 5, day: 2 } },
+    Midnight { ..right, weekday: 0 },
+  )
+
+  expect Calendar.from_midnights(2027, midnights) is none
+}
+
+test "a calendar that stops short is refused" {
+  midnights = midnights_around_2027()
+  expect Calendar.from_midnights(2027, midnights[1..]) is none
+  expect Calendar.from_midnights(2027, midnights[..midnights.size - 2]) is none
+}
+
+// Leap years and weekdays repeat after 400 years.
+test "every year of a cycle has a calendar that begins on the right weekday" {
+  for year in 2000..2400 {
+    new_year = time.Date.of(year, 1, 1) else panic("every year has a January 1")
+    day = Calendar.of(year).days.first_where(each => each.start == 0)
+    expect day?.weekday == new_year.weekday() % 7
+  }
 }
