@@ -15,7 +15,25 @@ pub type Value = Int where 0 <= it <= 59
 pub type Field {
   pub readonly unit: Unit,
   pub readonly text: Text,
-  pub readonly values: List<Value>,  // Rising, and never empty.
+  pub readonly values: List<Value>,  // Never empty.
+}
+  claim is_rising(@values)
+  claim every value in @values { @unit.low <= value <= @unit.high }
+
+spec fn is_rising(values: [Value]) -> Bool {
+  every later in 0..values.size {
+    every earlier in 0..later { values[earlier] < values[later] }
+  }
+}
+
+spec fn has_no_repeats(values: [Value]) -> Bool {
+  every later in 0..values.size {
+    every earlier in 0..later { values[earlier] != values[later] }
+  }
+}
+
+pub spec fn Field.lists(self, number: Int) -> Bool {
+  any value in @values { value == number }
 }
 
 pub data InvalidField { unit: Unit, text: Text }
@@ -27,10 +45,16 @@ pub InvalidField is Shown {
 }
 
 pub fn Field.parse(unit: Unit, text: Str) -> Field {
+  claim if succeeds { result.unit == unit and result.text == text }
+
   var values = List<Value>()
   for item in text.split(',') {
+    invariant has_no_repeats(values)
+
     (first, last, step) = parse_item(unit, item) else fail InvalidField { unit, text }
     for value in first..=last {
+      invariant has_no_repeats(values)
+
       if (value - first) % step != 0 { continue }
       values.push_unique(if unit is :weekday { value % 7 } else { value })
     }

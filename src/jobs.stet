@@ -29,8 +29,23 @@ pub data Workload { resources: List<Resource>, jobs: List<Job> }
 // Returns how much of the resource each run holds. That's nothing if the job doesn't use it.
 pub fn Job.amount(self, resource: Str) -> Size { @uses.get(resource) else 0 }
 
+// A run holds its resources from its first minute, and has freed them when its length has passed.
+pub spec fn Job.runs_going(self, calendar: Calendar, minute: Int) -> Int {
+  @schedule.runs_between(calendar, minute + 1 - @length, minute + 1)
+}
+
+// Counts the runs that are going at a minute of the year.
+pub fn Job.runs_at(self, calendar: Calendar, minute: Int) -> Size {
+  require 0 <= minute < calendar.length
+  claim result == @runs_going(calendar, minute)
+
+  @schedule.count_starts(calendar, minute + 1 - @length, minute + 1)
+}
+
 // Returns the start of each run that touches the year, including any left from the year before.
 pub fn Job.starts(self, calendar: Calendar) -> List<Int> {
+  claim @schedule.has_starts(calendar, 1 - @length, calendar.length, result)
+
   @schedule.starts(calendar, 1 - @length, calendar.length)
 }
 

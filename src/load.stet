@@ -1,14 +1,14 @@
 // How much of a resource is in use at each minute of the year.
 import ./calendar { Calendar }
 import ./jobs { Job }
+import ./schedule { starts_count_runs }
 
-// A run holds its resources from its first minute, and has freed them when its length has passed.
-pub spec fn running_at(starts: [Int], length: Int, minute: Int) -> Int {
+spec fn running_at(starts: [Int], length: Int, minute: Int) -> Int {
   starts.count(start => start <= minute < start + length)
 }
 
 pub spec fn load_at(jobs: [Job], resource: Str, calendar: Calendar, minute: Int) -> Int {
-  jobs.sum(job => job.amount(resource) * running_at(job.starts(calendar), job.length, minute))
+  jobs.sum(job => job.amount(resource) * job.runs_going(calendar, minute))
 }
 
 // Returns the load on the resource at each minute of the year.
@@ -26,7 +26,22 @@ pub fn timeline(jobs: [Job], resource: Str, calendar: Calendar) -> List<Int> {
 
     amount = job.amount(resource)
     if amount > 0 {
-      add_runs(edit changes, job.starts(calendar), job.length, amount)
+      starts = job.starts(calendar)
+      prove every minute in 0..calendar.length {
+        running_at(starts, job.length, minute) == job.runs_going(calendar, minute)
+      } by {
+        starts_count_runs(
+          job.schedule,
+          calendar,
+          1 - job.length,
+          calendar.length,
+          starts,
+          minute + 1 - job.length,
+          minute + 1,
+        )
+      }
+
+      add_runs(edit changes, starts, job.length, amount)
     }
   }
 

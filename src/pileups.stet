@@ -88,10 +88,12 @@ fn number_crowds(moments: [Int], resource: Resource, jobs: [Job], calendar: Cale
 
 // Names the jobs in the pileup. One that has several runs in it is written as `name*2`.
 pub fn Pileup.job_names(self, jobs: [Job], calendar: Calendar) -> List<Text> {
+  require 0 <= @first < calendar.length
+
   var names = List<Text>()
   for job in jobs {
     if job.amount(@resource.name) == 0 { continue }
-    runs = job.schedule.starts(calendar, @first + 1 - job.length, @first + 1).size
+    runs = job.runs_at(calendar, @first)
     if runs > 0 {
       names.push(if runs == 1 { job.name } else { "{job.name}*{runs}" })
     }

@@ -1,9 +1,14 @@
 // Revised schedules that keep the program's promises. The search for shifts isn't trusted: its
 // answer is checked here against freshly expanded schedules, and no Proposal can be made without
 // that check.
-import ./calendar { Calendar }
+import ./calendar { Calendar, minutes_per_day }
 import ./jobs { Job, Resource, Workload }
 import ./load { load_at }
+
+// Shifts are meant to be small, so none goes beyond this, whatever the allowance.
+pub const farthest_shift = 7 * minutes_per_day
+
+pub type Shift = Int where -farthest_shift <= it <= farthest_shift
 
 pub type Proposal {
   pub readonly calendar: Calendar,
@@ -28,18 +33,13 @@ spec fn is_fair_move(before: Job, after: Job, shift: Int, calendar: Calendar) ->
       :pinned => shift == 0 and after.schedule == before.schedule
       :movable(earlier, later) => -earlier <= shift <= later
     }
-    // The shift is what really happens to each run.
-    and is_shifted(
-      before.schedule.starts(calendar, -shift, calendar.length - shift),
-      after.schedule.starts(calendar, 0, calendar.length),
-      shift,
-    )
+    // The shift is what really happens to each run that touches the year, before or after it.
+    and every minute in 1 - before.length - shift.abs()..calendar.length + shift.abs() {
+      after.schedule.is_due(calendar, minute + shift) == before.schedule.is_due(calendar, minute)
+    }
     // Each job keeps exactly the same number of runs.
-    and after.schedule.run_count(calendar) == before.schedule.run_count(calendar)
-}
-
-spec fn is_shifted(before: [Int], after: [Int], shift: Int) -> Bool {
-  after.size == before.size and every at in 0..before.size { after[at] == before[at] + shift }
+    and after.schedule.runs_between(calendar, 0, calendar.length)
+      == before.schedule.runs_between(calendar, 0, calendar.length)
 }
 
 // Some minute of the year was at least as busy as every minute is now.
@@ -73,16 +73,16 @@ pub fn Proposal.checked(before: Workload, shifts: [Int], calendar: Calendar) -> 
 fn moved(job: Job, shift: Int, calendar: Calendar) -> Job? {
   claim if result is some(after) { is_fair_move(job, after, shift, calendar) }
 
+  if not (-farthest_shift <= shift <= farthest_shift) { return none }
   schedule = match job.allowance {
     _ if shift == 0 => job.schedule
     :movable(earlier, later) if -earlier <= shift <= later => try job.schedule.shifted(shift)
     else => return none
   }
 
-  expected = job.schedule.starts(calendar, -shift, calendar.length - shift)
-  if schedule.starts(calendar, 0, calendar.length) != expected.map(start => start + shift) {
-    return none
-  }
+  (from, to) = (1 - job.length - shift.abs(), calendar.length + shift.abs())
+  expected = job.schedule.starts(calendar, from, to).map(start => start + shift)
+  if schedule.starts(calendar, from + shift, to + shift) != expected { return none }
 
   if schedule.run_count(calendar) != job.schedule.run_count(calendar) { return none }
   Job { ..job, schedule }

@@ -28,3 +28,10 @@ test "a run can't be lost over the new year" {
   // 2027 has 53 Fridays, and 52 Thursdays.
   expect check([0, 0, 0, -1, 0]) is none
 }
+
+test "a shift can't pass a week, whatever the allowance" {
+  workload = job_file.parse("job a 0 0 10 * * takes=366d move=9d")
+  (sign, calendar) = (each(-1, 1), Calendar.of(2027))
+  expect Proposal.checked(workload, [sign * 7 * 1440], calendar) is not none
+  expect Proposal.checked(workload, [sign * (7 * 1440 + 1)], calendar) is none
+}

@@ -4,6 +4,46 @@ import ./calendar { Calendar, Day, minutes_per_day }
 import ./field { Field }
 
 pub type Schedule { minutes: Field, hours: Field, days: Field, months: Field, weekdays: Field }
+  claim @hours.unit is :hour
+
+// Whether cron starts a run at this minute. The claims about runs and loads all rest on this.
+pub spec fn Schedule.is_due(self, calendar: Calendar, minute: Int) -> Bool {
+  any day in calendar.days { @names_day(day) and @names_time(minute - day.start) }
+}
+
+spec fn Schedule.names_day(self, day: Day) -> Bool {
+  @months.lists(day.date.month)
+    and if @days.text.starts_with("*") or @weekdays.text.starts_with("*") {
+      @days.lists(day.date.day) and @weekdays.lists(day.weekday)
+    } else {
+      @days.lists(day.date.day) or @weekdays.lists(day.weekday)
+    }
+}
+
+spec fn Schedule.names_time(self, since_midnight: Int) -> Bool {
+  0 <= since_midnight < 24 * 60
+    and @hours.lists(since_midnight / 60)
+    and @minutes.lists(since_midnight % 60)
+}
+
+pub spec fn Schedule.runs_between(self, calendar: Calendar, from: Int, to: Int) -> Int {
+  range_list(from, to).count(minute => @is_due(calendar, minute))
+}
+
+// Whether `starts` has each minute from `from` up to `to` at which a run is due, once and in order.
+pub spec fn Schedule.has_starts(
+  self,
+  calendar: Calendar,
+  from: Int,
+  to: Int,
+  starts: [Int],
+) -> Bool {
+  is_rising(starts)
+    and every start in starts { from <= start < to and @is_due(calendar, start) }
+    and every minute in from..to {
+      if @is_due(calendar, minute) { starts.has(minute) }
+    }
+}
 
 pub Schedule is Shown {
   fn text(self) -> Text {
@@ -27,6 +67,8 @@ pub fn Schedule.parse(fields: [Str]) -> Schedule {
 fn Schedule.takes_either_day(self) -> Bool { not @days.is_starred() and not @weekdays.is_starred() }
 
 fn Schedule.runs_on(self, day: Day) -> Bool {
+  claim result == @names_day(day)
+
   if not @months.has(day.date.month) { return false }
   by_date = @days.has(day.date.day)
   by_weekday = @weekdays.has(day.weekday)
@@ -35,23 +77,119 @@ fn Schedule.runs_on(self, day: Day) -> Bool {
 
 // Returns the start of each run from `from` up to but not including `to`, in order.
 pub fn Schedule.starts(self, calendar: Calendar, from: Int, to: Int) -> List<Int> {
+  proved require calendar.covers(from, to)
+  claim @has_starts(calendar, from, to, result)
+
+  // No run is on a date that doesn't exist, or on one that such a date rolls forward to: it's on a
+  // real date, in a month that the schedule lists, and on a day or a weekday that it lists.
+  claim every start in result {
+    any day in calendar.days {
+      day.start <= start < day.start + minutes_per_day
+        and day.date.day <= time.days_in_month(day.date.year, day.date.month)
+        and @months.lists(day.date.month)
+        and (@days.lists(day.date.day)
+          or not @weekdays.text.starts_with("*") and @weekdays.lists(day.weekday))
+    }
+  }
+
+  times = @times_of_day()
   var starts = List<Int>()
-  for day in calendar.days {
-    if day.start + minutes_per_day <= from or day.start >= to or not @runs_on(day) { continue }
-    for hour in @hours.values {
-      for minute in @minutes.values {
-        start = day.start + hour * 60 + minute
-        if from <= start < to { starts.push(start) }
+  for at, day in calendar.days {
+    invariant is_rising(starts)
+    invariant every start in starts {
+      from <= start < to
+        and @is_due(calendar, start)
+        and start < calendar.days[0].start + at * minutes_per_day
+    }
+
+    invariant every minute in from..to {
+      if minute < calendar.days[0].start + at * minutes_per_day and @is_due(calendar, minute) {
+        starts.has(minute)
       }
+    }
+
+    if day.start + minutes_per_day <= from or day.start >= to or not @runs_on(day) { continue }
+    for done, time_of_day in times {
+      invariant is_rising(starts)
+      invariant every start in starts {
+        from <= start < to
+          and @is_due(calendar, start)
+          and start < day.start + (times.get(done) else minutes_per_day)
+      }
+
+      invariant every minute in from..to {
+        if minute < day.start + (times.get(done) else minutes_per_day)
+            and @is_due(calendar, minute) {
+          starts.has(minute)
+        }
+      }
+
+      start = day.start + time_of_day
+      if from <= start < to { starts.push(start) }
     }
   }
 
   starts
 }
 
+// Returns the minutes since midnight at which it starts a run, on the days that it has any.
+fn Schedule.times_of_day(self) -> List<Int> {
+  claim is_rising(result)
+  claim every each in result { @names_time(each) }
+  claim every each in 0..minutes_per_day {
+    if @names_time(each) { result.has(each) }
+  }
+
+  var times = List<Int>()
+  for at, hour in @hours.values {
+    invariant is_rising(times)
+    invariant every each in times {
+      @names_time(each) and each / 60 < (@hours.values.get(at) else 24)
+    }
+
+    invariant every each in 0..minutes_per_day {
+      if @names_time(each) and each / 60 < (@hours.values.get(at) else 24) { times.has(each) }
+    }
+
+    for done, minute in @minutes.values {
+      invariant is_rising(times)
+      invariant every each in times {
+        @names_time(each) and each < hour * 60 + (@minutes.values.get(done) else 60)
+      }
+
+      invariant every each in 0..minutes_per_day {
+        if @names_time(each) and each < hour * 60 + (@minutes.values.get(done) else 60) {
+          times.has(each)
+        }
+      }
+
+      times.push(hour * 60 + minute)
+    }
+  }
+
+  times
+}
+
+pub spec fn is_rising(minutes: [Int]) -> Bool {
+  every later in 0..minutes.size {
+    every earlier in 0..later { minutes[earlier] < minutes[later] }
+  }
+}
+
 // Counts the runs that start in the calendar's year.
 pub fn Schedule.run_count(self, calendar: Calendar) -> Size {
-  @starts(calendar, 0, calendar.length).size
+  claim result == @runs_between(calendar, 0, calendar.length)
+
+  @count_starts(calendar, 0, calendar.length)
+}
+
+pub fn Schedule.count_starts(self, calendar: Calendar, from: Int, to: Int) -> Size {
+  proved require from <= to and calendar.covers(from, to)
+  claim result == @runs_between(calendar, from, to)
+
+  starts = @starts(calendar, from, to)
+  proof starts_count_runs(self, calendar, from, to, starts, from, to)
+  starts.size
 }
 
 // Returns a schedule whose runs, in every year, are this one's moved by `shift` minutes. Returns
@@ -107,4 +245,30 @@ fn Schedule.keeps_its_dates(self, shift: Int) -> Bool {
       })
     })
   })
+}
+
+// Counting the starts in part of their range counts the runs that are due there.
+pub proof fn starts_count_runs(
+  schedule: Schedule,
+  calendar: Calendar,
+  from: Int,
+  to: Int,
+  starts: [Int],
+  low: Int,
+  high: Int,
+) {
+  require schedule.has_starts(calendar, from, to, starts), from <= low <= high <= to
+  decreases high - low
+  claim starts.count(start => low <= start < high) == schedule.runs_between(calendar, low, high)
+
+  if low < high {
+    starts_count_runs(schedule, calendar, from, to, starts, low, high - 1)
+    count_one_more(starts, low, high - 1)
+  }
+}
+
+proof fn count_one_more(starts: [Int], low: Int, last: Int) {
+  require is_rising(starts), low <= last
+  claim starts.count(start => low <= start < last + 1)
+    == starts.count(start => low <= start < last) + Int(starts.has(last))
 }

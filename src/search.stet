@@ -1,19 +1,16 @@
 // Looks for small shifts that relieve the pileups. Each job in turn goes to the shift that adds the
 // least strain, with the others where they are, until none wants to move.
-import ./calendar { Calendar, minutes_per_day }
+import ./calendar { Calendar }
 import ./jobs { Job, Workload }
 import ./load
-import ./proposal { Proposal }
+import ./proposal { Proposal, Shift, farthest_shift }
 import ./usage { Usage, spans_of }
-
-// Shifts are meant to be small, so none is tried beyond this, whatever the allowance.
-const farthest_shift = 7 * minutes_per_day
 
 // Each round improves on the last, and by this many there's little left to gain.
 const max_rounds = 20
 
 // A job that has somewhere to go. `choices` are its shifts, in order, and include 0.
-data Mover { index: Size, choices: List<Int> }
+data Mover { index: Size, choices: List<Shift> }
 
 pub fn propose(workload: Workload, calendar: Calendar) -> Proposal {
   claim identical(result.before, workload) and result.calendar == calendar
@@ -53,11 +50,11 @@ fn find_shifts(workload: Workload, calendar: Calendar) -> List<Int> {
 
 // Returns the shifts that are allowed, can be written as a schedule and keep the number of runs. Of
 // those that give the same schedule, only the smallest is kept.
-fn choices_for(job: Job, calendar: Calendar) -> List<Int> {
+fn choices_for(job: Job, calendar: Calendar) -> List<Shift> {
   :movable(earlier, later) = job.allowance else return [0]
   reach = min(max(earlier, later), farthest_shift)
   starts = job.schedule.starts(calendar, -reach, calendar.length + reach)
-  var choices: List<Int> = [0], seen = Set.of(["{job.schedule}"])
+  var choices: List<Shift> = [0], seen = Set.of(["{job.schedule}"])
   for distance in 1..=reach {
     for shift in [distance, -distance] {
       if shift < -earlier or shift > later { continue }
@@ -80,7 +77,7 @@ fn move_to_best(
   edit usages: Map<Text, Usage>,
   job: Job,
   present: Int,
-  choices: [Int],
+  choices: [Shift],
   calendar: Calendar,
 ) -> Int {
   // These are the runs that some choice would put in the year.
