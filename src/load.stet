@@ -11,6 +11,10 @@ pub spec fn load_at(jobs: [Job], resource: Str, calendar: Calendar, minute: Int)
   jobs.sum(job => job.amount(resource) * job.runs_going(calendar, minute))
 }
 
+pub spec fn loads_of_year(jobs: [Job], resource: Str, calendar: Calendar) -> [Int] {
+  range_list(0, calendar.length).map(minute => load_at(jobs, resource, calendar, minute))
+}
+
 // Returns the load on the resource at each minute of the year.
 pub fn timeline(jobs: [Job], resource: Str, calendar: Calendar) -> List<Int> {
   claim result.size == calendar.length

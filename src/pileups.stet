@@ -1,11 +1,11 @@
 // Finds the moments when a resource is overloaded.
 import ./calendar { Calendar }
 import ./jobs { Job, Resource, Workload }
-import ./load
+import ./load { load_at, loads_of_year }
 import ./schedule { is_rising, starts_count_runs }
 
 // An unbroken stretch of minutes over a resource's capacity. `worst` is the first at its peak.
-data Overload { from: Int, to: Int, worst: Int, load: Int }
+pub data Overload { from: Int, to: Int, worst: Int, load: Int }
 
 spec fn is_overload(overload: Overload, loads: [Int], capacity: Int) -> Bool {
   is_overloaded_throughout(overload, loads, capacity)
@@ -53,36 +53,170 @@ pub data Pileup {
   first: Int,  // The minute at which it first reaches that load.
   times: Int,
   minutes: Int,  // How long its overloads last in all.
+  overloads: ProofOnly<List<Overload>> = proof_only([]),
+}
+
+// Each of its overloads happens, with its load and its jobs, and its figures are theirs.
+spec fn is_real(pileup: Pileup, jobs: [Job], calendar: Calendar) -> Bool {
+  resource = pileup.resource
+  is_summed_up(pileup) and every overload in pileup.overloads {
+    is_overload(overload, loads_of_year(jobs, resource.name, calendar), resource.capacity)
+      and overload.load == pileup.load
+      and has_same_jobs(jobs, resource.name, calendar, overload.worst, pileup.first)
+  }
+}
+
+spec fn is_summed_up(pileup: Pileup) -> Bool {
+  pileup.overloads.size > 0
+    and are_in_order(pileup.overloads)
+    and pileup.first == pileup.overloads[0].worst
+    and pileup.times == pileup.overloads.size
+    and pileup.minutes == pileup.overloads.sum(overload => overload.to - overload.from)
+}
+
+// Whether each minute that the resource is overloaded is in one of the pileups.
+spec fn account_for(
+  pileups: [Pileup],
+  resource: Resource,
+  jobs: [Job],
+  calendar: Calendar,
+) -> Bool {
+  every minute in 0..calendar.length {
+    load_at(jobs, resource.name, calendar, minute) <= resource.capacity or any pileup in pileups {
+      pileup.resource == resource and includes(pileup.overloads, minute)
+    }
+  }
+}
+
+spec fn are_alike(a: Pileup, b: Pileup, jobs: [Job], calendar: Calendar) -> Bool {
+  a.resource == b.resource
+    and a.load == b.load
+    and has_same_jobs(jobs, a.resource.name, calendar, a.first, b.first)
+}
+
+spec fn are_unalike(pileups: [Pileup], jobs: [Job], calendar: Calendar) -> Bool {
+  every later in 0..pileups.size {
+    every earlier in 0..later {
+      not are_alike(pileups[earlier], pileups[later], jobs, calendar)
+    }
+  }
+}
+
+// A higher load for its capacity is worse. If those are equal, more overloaded time is.
+spec fn is_at_least_as_bad(a: Pileup, b: Pileup) -> Bool {
+  a.load * b.resource.capacity > b.load * a.resource.capacity
+    or a.load * b.resource.capacity == b.load * a.resource.capacity and a.minutes >= b.minutes
 }
 
 // Returns all of the year's pileups, with the worst first.
 pub fn find(workload: Workload, calendar: Calendar) -> List<Pileup> {
-  var pileups = workload.resources.flat_map(resource => on(resource, workload.jobs, calendar))
+  claim every pileup in result {
+    workload.resources.has(pileup.resource) and is_real(pileup, workload.jobs, calendar)
+  }
+
+  claim every resource in workload.resources {
+    account_for(result, resource, workload.jobs, calendar)
+  }
+
+  claim if has_no_repeats(workload.resources) { are_unalike(result, workload.jobs, calendar) }
+  claim every later in 0..result.size {
+    every earlier in 0..later { is_at_least_as_bad(result[earlier], result[later]) }
+  }
+
+  var pileups = List<Pileup>()
+  for at, resource in workload.resources {
+    invariant every pileup in pileups {
+      workload.resources[..at].has(pileup.resource) and is_real(pileup, workload.jobs, calendar)
+    }
+
+    invariant every done in workload.resources[..at] {
+      account_for(pileups, done, workload.jobs, calendar)
+    }
+
+    invariant if has_no_repeats(workload.resources) {
+      are_unalike(pileups, workload.jobs, calendar)
+    }
+
+    pileups.append(on(resource, workload.jobs, calendar))
+  }
+
   pileups.sort_with((a, b) => is_worse(a, b))
   pileups
 }
 
+spec fn has_no_repeats(resources: [Resource]) -> Bool {
+  every later in 0..resources.size {
+    every earlier in 0..later { resources[earlier] != resources[later] }
+  }
+}
+
 // Resources have different units, so loads are compared as multiples of their capacities.
 fn is_worse(a: Pileup, b: Pileup) -> Bool {
+  claim result == not is_at_least_as_bad(b, a)
+
   (i128(a.load) * b.resource.capacity, a.minutes) > (i128(b.load) * a.resource.capacity, b.minutes)
 }
 
 fn on(resource: Resource, jobs: [Job], calendar: Calendar) -> List<Pileup> {
-  found = overloads(load.timeline(jobs, resource.name, calendar), resource.capacity)
+  claim every pileup in result {
+    pileup.resource == resource and is_real(pileup, jobs, calendar)
+  }
+
+  claim account_for(result, resource, jobs, calendar)
+  claim are_unalike(result, jobs, calendar)
+
+  loads = load.timeline(jobs, resource.name, calendar)
+  prove loads == loads_of_year(jobs, resource.name, calendar)
+  found = overloads(loads, resource.capacity)
   if found.is_empty() { return [] }
 
   crowds = number_crowds(found.map(overload => overload.worst), resource, jobs, calendar)
+  group(found, crowds, resource).values()
+}
+
+// Whether the pileup is made of overloads that have this crowd and its load.
+spec fn is_group(pileup: Pileup, crowd: Int, found: [Overload], crowds: [Int]) -> Bool {
+  is_summed_up(pileup) and every overload in pileup.overloads {
+    overload.load == pileup.load and any at in 0..min(found.size, crowds.size) {
+      found[at] == overload and crowds[at] == crowd
+    }
+  }
+}
+
+// Makes one pileup of the overloads that have the same crowd and load.
+fn group(found: [Overload], crowds: [Int], resource: Resource) -> Map<(Int, Int), Pileup> {
+  proved require crowds.size == found.size and are_in_order(found)
+  claim every key, pileup in result {
+    pileup.resource == resource and pileup.load == key.1 and is_group(pileup, key.0, found, crowds)
+  }
+
+  claim every at, overload in found {
+    result.get((crowds[at], overload.load)) is some(pileup) and pileup.overloads.has(overload)
+  }
+
   var pileups = Map<(Int, Int), Pileup>()
   for at, overload in found {
+    invariant every key, pileup in pileups {
+      pileup.resource == resource
+        and pileup.load == key.1
+        and is_group(pileup, key.0, found[..at], crowds)
+    }
+
+    invariant every done in 0..at {
+      pileups.get((crowds[done], found[done].load)) is some(pileup)
+        and pileup.overloads.has(found[done])
+    }
+
     edit pileup = pileups.get_or_insert_by((crowds[at], overload.load), () => {
       Pileup { resource, load: overload.load, first: overload.worst, times: 0, minutes: 0 }
     })
 
     pileup.times += 1
     pileup.minutes += overload.to - overload.from
+    pileup.overloads = proof_only(pileup.overloads + [overload])
   }
 
-  pileups.values()
+  pileups
 }
 
 fn overloads(loads: [Int], capacity: Int) -> List<Overload> {
