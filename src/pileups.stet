@@ -108,8 +108,40 @@ spec fn is_at_least_as_bad(a: Pileup, b: Pileup) -> Bool {
     or a.load * b.resource.capacity == b.load * a.resource.capacity and a.minutes >= b.minutes
 }
 
+// The pileups that a report has room for, and how many more there are.
+pub data Listing { listed: List<Pileup>, more: Size }
+
+pub fn worst(workload: Workload, calendar: Calendar, top: Int) -> Listing {
+  require top >= 1
+  claim every pileup in result.listed { is_real(pileup, workload.jobs, calendar) }
+  claim if find(workload, calendar) returns all {
+    result.listed.size == min(top, all.size)
+      and result.more == all.size - result.listed.size
+      and identical(result.listed, all[..result.listed.size])
+      and every left_out in all[result.listed.size..] {
+        every pileup in result.listed { is_at_least_as_bad(pileup, left_out) }
+      }
+  }
+
+  // Nobody is told that the year is better than it is. Whenever a resource is overloaded, the first
+  // row shows a load that is at least as high for its capacity.
+  claim every resource in workload.resources {
+    every minute in 0..calendar.length {
+      actual = load_at(workload.jobs, resource.name, calendar, minute)
+      actual <= resource.capacity
+        or result.listed.first() is some(first)
+          and first.load * resource.capacity >= actual * first.resource.capacity
+    }
+  }
+
+  var listed = find(workload, calendar)
+  more = max(listed.size - top, 0)
+  listed.truncate(top)
+  Listing { listed, more }
+}
+
 // Returns all of the year's pileups, with the worst first.
-pub fn find(workload: Workload, calendar: Calendar) -> List<Pileup> {
+fn find(workload: Workload, calendar: Calendar) -> List<Pileup> {
   claim every pileup in result {
     workload.resources.has(pileup.resource) and is_real(pileup, workload.jobs, calendar)
   }

@@ -79,8 +79,8 @@ fn self_overlaps(workload: Workload, calendar: Calendar) -> Text {
 }
 
 fn worst_pileups(title: Str, workload: Workload, calendar: Calendar, top: Int) -> Text {
-  found = pileups.find(workload, calendar)
-  rows = found[..min(top, found.size)].map(pileup => {
+  found = pileups.worst(workload, calendar, top)
+  rows = found.listed.map(pileup => {
     row([
       pileup.resource.name,
       "{pileup.load} of {pileup.resource.capacity}",
@@ -92,7 +92,7 @@ fn worst_pileups(title: Str, workload: Workload, calendar: Calendar, top: Int) -
   })
 
   listed = section(title, ["resource", "load", "times", "in all", "first", "jobs"], rows)
-  if found.size > top { "{listed}  and {found.size - top} more\n" } else { listed }
+  if found.more > 0 { "{listed}  and {found.more} more\n" } else { listed }
 }
 
 fn section(title: Str, headings: [Str], rows: [List<Text>]) -> Text {
