@@ -52,12 +52,66 @@ pub fn Job.starts(self, calendar: Calendar) -> List<Int> {
 // The runs of a job that start before its previous run has ended.
 pub data SelfOverlap { first: Int, times: Size, shortest_gap: Size }
 
+// Whether a run starts at this minute, while one that started `gap` minutes before is still going.
+spec fn Job.overlaps_by(self, calendar: Calendar, minute: Int, gap: Int) -> Bool {
+  0 < gap < @length
+    and @schedule.is_due(calendar, minute)
+    and @schedule.is_due(calendar, minute - gap)
+}
+
+spec fn Job.overlaps_at(self, calendar: Calendar, minute: Int) -> Bool {
+  any gap in 1..@length { @overlaps_by(calendar, minute, gap) }
+}
+
+// Whether `found` sums up the overlaps from the start of the year up to `end`.
+spec fn Job.is_self_overlap(self, found: SelfOverlap?, calendar: Calendar, end: Int) -> Bool {
+  overlap = found else return every minute in 0..end { not @overlaps_at(calendar, minute) }
+  0 <= overlap.first < end
+    and @overlaps_at(calendar, overlap.first)
+    and every minute in 0..overlap.first { not @overlaps_at(calendar, minute) }
+    and overlap.times == range_list(0, end).count(minute => @overlaps_at(calendar, minute))
+    and any minute in 0..end { @overlaps_by(calendar, minute, overlap.shortest_gap) }
+    and every minute in 0..end {
+      every gap in 1..overlap.shortest_gap { not @overlaps_by(calendar, minute, gap) }
+    }
+}
+
+proof fn quiet_minutes_add_nothing(
+  job: Job,
+  found: SelfOverlap?,
+  calendar: Calendar,
+  end: Int,
+  later: Int,
+) {
+  require 0 <= end <= later, job.is_self_overlap(found, calendar, end)
+  require every minute in end..later { not job.overlaps_at(calendar, minute) }
+  decreases later - end
+  claim job.is_self_overlap(found, calendar, later)
+
+  if end < later {
+    quiet_minutes_add_nothing(job, found, calendar, end, later - 1)
+  }
+}
+
 pub fn Job.self_overlap(self, calendar: Calendar) -> SelfOverlap? {
+  claim @is_self_overlap(result, calendar, calendar.length)
+
   starts = @starts(calendar)
   var found: SelfOverlap? = none
+  spec var end = 0
   for at in 1..starts.size {
+    invariant 0 <= end <= calendar.length and @is_self_overlap(found, calendar, end)
+    invariant at >= starts.size or end <= max(starts[at], 0)
+    invariant every minute in end..calendar.length {
+      not @overlaps_at(calendar, minute) or at < starts.size and minute >= starts[at]
+    }
+
     gap = starts[at] - starts[at - 1]
     if starts[at] < 0 or gap >= @length { continue }
+    proof quiet_minutes_add_nothing(self, found, calendar, end, starts[at])
+    spec end = starts[at] + 1
+    prove @overlaps_by(calendar, starts[at], gap)
+    prove every less in 1..gap { not @overlaps_by(calendar, starts[at], less) }
     so_far = found else SelfOverlap { first: starts[at], times: 0, shortest_gap: gap }
     found = SelfOverlap {
       ..so_far,
@@ -66,5 +120,6 @@ pub fn Job.self_overlap(self, calendar: Calendar) -> SelfOverlap? {
     }
   }
 
+  proof quiet_minutes_add_nothing(self, found, calendar, end, calendar.length)
   found
 }
