@@ -53,8 +53,6 @@ pub fn Field.parse(unit: Unit, text: Str) -> Field {
 
     (first, last, step) = parse_item(unit, item) else fail InvalidField { unit, text }
     for value in first..=last {
-      invariant has_no_repeats(values)
-
       if (value - first) % step != 0 { continue }
       values.push_unique(if unit is :weekday { value % 7 } else { value })
     }

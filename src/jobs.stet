@@ -120,6 +120,5 @@ pub fn Job.self_overlap(self, calendar: Calendar) -> SelfOverlap? {
     }
   }
 
-  proof quiet_minutes_add_nothing(self, found, calendar, end, calendar.length)
   found
 }

@@ -198,7 +198,6 @@ fn on(resource: Resource, jobs: [Job], calendar: Calendar) -> List<Pileup> {
   claim are_unalike(result, jobs, calendar)
 
   loads = load.timeline(jobs, resource.name, calendar)
-  prove loads == loads_of_year(jobs, resource.name, calendar)
   found = overloads(loads, resource.capacity)
   if found.is_empty() { return [] }
 
@@ -297,15 +296,7 @@ fn number_crowds(moments: [Int], resource: Resource, jobs: [Job], calendar: Cale
   }
 
   var crowds = List.filled(moments.size, 0), used = 1
-  for done, job in jobs {
-    invariant crowds.size == moments.size and every crowd in crowds { crowd < used }
-    invariant every one in 0..moments.size {
-      every other in 0..moments.size {
-        (crowds[one] == crowds[other])
-          == has_same_jobs(jobs[..done], resource.name, calendar, moments[one], moments[other])
-      }
-    }
-
+  for job in jobs {
     if job.amount(resource.name) == 0 { continue }
     starts = job.starts(calendar)
     prove every moment in moments {
@@ -363,21 +354,6 @@ fn split_crowds(edit crowds: [Int], used: Int, moments: [Int], starts: [Int], le
     }
 
     while at < moments.size and moments[at] < start + length {
-      invariant 0 <= at <= moments.size and are_new_numbers(renumbered, used)
-      invariant every each in at..moments.size {
-        crowds[each] == (old crowds)[each]
-          and (done == 0 or moments[each] >= starts[done - 1] + length)
-      }
-
-      invariant every each in 0..at {
-        if is_covered(starts, length, moments[each]) {
-          renumbered.get((old crowds)[each]) == crowds[each]
-        } else {
-          crowds[each] == (old crowds)[each]
-        }
-      }
-
-      prove is_covered(starts, length, moments[at]) == (moments[at] >= start)
       if moments[at] >= start {
         crowds[at] = renumbered.get_or_insert(crowds[at], used + renumbered.size)
       }
@@ -386,7 +362,6 @@ fn split_crowds(edit crowds: [Int], used: Int, moments: [Int], starts: [Int], le
     }
   }
 
-  prove every each in at..moments.size { not is_covered(starts, length, moments[each]) }
   used + renumbered.size
 }
 

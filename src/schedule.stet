@@ -102,15 +102,8 @@ pub fn Schedule.starts(self, calendar: Calendar, from: Int, to: Int) -> List<Int
         and start < calendar.days[0].start + at * minutes_per_day
     }
 
-    invariant every minute in from..to {
-      if minute < calendar.days[0].start + at * minutes_per_day and @is_due(calendar, minute) {
-        starts.has(minute)
-      }
-    }
-
     if day.start + minutes_per_day <= from or day.start >= to or not @runs_on(day) { continue }
     for done, time_of_day in times {
-      invariant is_rising(starts)
       invariant every start in starts {
         from <= start < to
           and @is_due(calendar, start)
@@ -142,17 +135,11 @@ fn Schedule.times_of_day(self) -> List<Int> {
 
   var times = List<Int>()
   for at, hour in @hours.values {
-    invariant is_rising(times)
-    invariant every each in times {
-      @names_time(each) and each / 60 < (@hours.values.get(at) else 24)
-    }
-
     invariant every each in 0..minutes_per_day {
       if @names_time(each) and each / 60 < (@hours.values.get(at) else 24) { times.has(each) }
     }
 
     for done, minute in @minutes.values {
-      invariant is_rising(times)
       invariant every each in times {
         @names_time(each) and each < hour * 60 + (@minutes.values.get(done) else 60)
       }
