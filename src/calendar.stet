@@ -26,28 +26,24 @@ pub type Calendar {
   pub readonly days: List<Day>,
 }
   // There's no April 31.
-  claim every day in @days { exists(day.date) }
+  claim every day in @days { is_real(day.date) }
   // No date is left out, and May 1 isn't there a second time in its place.
-  claim every at in 1..@days.size { is_day_after(@days[at - 1], @days[at]) }
+  claim every at in 1..@days.size { is_next_date(@days[at - 1].date, @days[at].date) }
+  claim every at in 1..@days.size { @days[at].weekday == (@days[at - 1].weekday + 1) % 7 }
   claim every at, day in @days { day.start == @days[0].start + at * minutes_per_day }
   // The minutes that are judged are those of the year's own dates.
   claim every day in @days { (day.date.year == @year) == (0 <= day.start < @length) }
   claim spans(@days, -reach_back, @length + reach_ahead)
 
-fn exists(date: Date) -> Bool { date.day <= time.days_in_month(date.year, date.month) }
+spec fn is_real(date: Date) -> Bool { date.day <= time.days_in_month(date.year, date.month) }
 
-fn is_day_after(day: Day, next: Day) -> Bool {
-  (date, next_date) = (day.date, next.date)
-  expected = if date.day < time.days_in_month(date.year, date.month) {
-    (Int(date.year), Int(date.month), date.day + 1)
-  } else if date.month < 12 {
-    (Int(date.year), date.month + 1, 1)
-  } else {
-    (Int(date.year) + 1, 1, 1)
+// A number such as 20270431, which is larger for a later date.
+spec fn rank(date: Date) -> Int { date.year * 10_000 + date.month * 100 + date.day }
+
+spec fn is_next_date(date: Date, next: Date) -> Bool {
+  rank(date) < rank(next) and every other: Date {
+    not (is_real(other) and rank(date) < rank(other) < rank(next))
   }
-
-  (Int(next_date.year), Int(next_date.month), Int(next_date.day)) == expected
-    and next.weekday == (day.weekday + 1) % 7
 }
 
 spec fn spans(days: [Day], from: Int, to: Int) -> Bool {
@@ -109,13 +105,29 @@ fn Calendar.from_midnights(year: Year, midnights: [Midnight]) -> Calendar? {
   }
 
   length = try YearLength.of(day_count * minutes_per_day)
-  is_sound = days.all(
-    day => exists(day.date) and (day.date.year == year) == (0 <= day.start < length)
-  )
+  (first, last) = (days[0], days[days.size - 1])
+  is_sound = (first.date.month, first.date.day) == (1, 1)
     and every at in 1..days.size { is_day_after(days[at - 1], days[at]) }
-    and days[0].start <= -reach_back
-    and days[days.size - 1].start + minutes_per_day >= length + reach_ahead
+    and days.all(day => (day.date.year == year) == (0 <= day.start < length))
+    and first.start <= -reach_back
+    and last.start + minutes_per_day >= length + reach_ahead
   if is_sound { Calendar { year, length, days } } else { none }
+}
+
+fn is_day_after(day: Day, next: Day) -> Bool {
+  claim if result { is_real(next.date) and is_next_date(day.date, next.date) }
+
+  (date, next_date) = (day.date, next.date)
+  expected = if date.day < time.days_in_month(date.year, date.month) {
+    (Int(date.year), Int(date.month), date.day + 1)
+  } else if date.month < 12 {
+    (Int(date.year), date.month + 1, 1)
+  } else {
+    (Int(date.year) + 1, 1, 1)
+  }
+
+  (Int(next_date.year), Int(next_date.month), Int(next_date.day)) == expected
+    and next.weekday == (day.weekday + 1) % 7
 }
 
 const weekday_names: [Str; 7] = ["Sun", "Mon", "Tue", "Wed", "Thu", "Fri", "Sat"]

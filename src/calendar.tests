@@ -57,7 +57,7 @@ test "a wrong date or weekday is refused, though the days are 24 hours apart" {
 
 test "a calendar that stops short is refused" {
   midnights = midnights_around_2027()
-  expect Calendar.from_midnights(2027, midnights[1..]) is none
+  expect Calendar.from_midnights(2027, midnights[each(1, 365)..]) is none
   expect Calendar.from_midnights(2027, midnights[..midnights.size - 2]) is none
 }
 
