@@ -29,6 +29,7 @@ test "a mistake is reported with its line" {
     ("resource disk", "resource NAME CAPACITY"),
     ("resource disk 0", "whole number"),
     ("resource a:b 1", "comma or a colon"),
+    ("resource a,b 1", "comma or a colon"),
     ("resource db 3", "already a resource"),
     ("job a 0 0 * *", "five fields"),
     ("job a 0 0 * * takes=5m pinned", "valid weekday"),
@@ -38,6 +39,7 @@ test "a mistake is reported with its line" {
     ("job a 0 0 * * * takes=5m", "say pinned"),
     ("job a 0 0 * * * takes=5m pinned move=1h", "only one move= or pinned"),
     ("job a 0 0 * * * takes=5m takes=6m pinned", "only one takes="),
+    ("job a 0 0 * * * takes=5m pinned uses=db uses=net", "only one uses="),
     ("job a 0 0 * * * takes=5m pinned=no", "and not pinned=no"),
     ("job a 0 0 * * * takes=0m pinned", "from 1m to 366d"),
     ("job a 0 0 * * * takes=366d1m pinned", "from 1m to 366d"),
@@ -54,6 +56,14 @@ test "a mistake is reported with its line" {
   }
 
   panic("the line was accepted")
+}
+
+test "the limit on a resource's load counts every job, and every minute of a run" {
+  // Each of the first two takes a quarter of the limit.
+  quarter = "0 0 * * * takes=4m pinned uses=db:{max_load / 16}"
+  text = "resource db 1\njob a {quarter}\njob b {quarter}\njob c 0 0 * * * takes=2m pinned uses=db"
+  expect parse("{text}:{max_load / 4}").jobs.size == 3
+  expect parse("{text}:{max_load / 4 + 1}") fails InvalidLine { number: 4, .. }
 }
 
 test "a damaged file is read or refused, with no panic" (position: u16, new_byte: u8?) {

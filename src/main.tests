@@ -52,6 +52,15 @@ test "pileups that aren't listed are counted" with scenarios {
   })
 }
 
+test "ten pileups are listed by default" with scenarios {
+  var input = "resource db 1\n"
+  for hour in 0..12 {
+    input.add("job at{hour} 0 {hour} * * * takes=1m uses=db:2 pinned\n")
+  }
+
+  with_tool(() => expect run_command("", input: input).stdout.ends_with(" at9\n  and 2 more\n"))
+}
+
 test "of two equally loaded pileups, the longer is listed, though it comes later" with scenarios {
   input = """
     resource db 1

@@ -28,6 +28,19 @@ test "the nearest places go to the jobs that can reach no others" {
   expect shifts_for(jobs.map(job => job[..])) == [60, -60, 30, -30, 0]
 }
 
+test "a job comes back once another has made room" {
+  expect shifts_for(["{midnight} move=+10m", "{midnight} move=+2h"]) == [0, 30]
+}
+
+test "a run from the year before can't be moved so as to raise a peak in January" {
+  // A second unit of net on January 1 is no overload, but it would be a new peak.
+  expect shifts_for([
+    "0 23 31 12 * takes=1h uses=db pinned",
+    "0 0 1 1 * takes=1h uses=net:2 pinned",
+    "0 23 31 12 * takes=1h uses=db,net move=+30m",
+  ]) == [0, 0, 0]
+}
+
 test "frequent jobs take turns" {
   expect shifts_for(["*/15 * * * * takes=5m uses=db move=1h"; 3]) == [5, -5, 0]
 }
