@@ -19,6 +19,12 @@
 ## Other rules
 - A run holds its resources from its first minute until its length has passed, so another may start
   in the minute that it ends. A load equal to the capacity isn't an overload.
+- An overload is an unbroken stretch of minutes over a capacity. Its load and its jobs are those of
+  the first minute at its peak, and all of its minutes count toward its pileup's time.
+- A pileup's row counts each job's runs at its first time only. So `a*2 b` also stands for a later
+  `a b*2` with the same load.
+- Pileups that tie in load and in time are listed by the order of their resources in the file, and
+  then by which comes first.
 - A run belongs to the year that it starts in. One that lasts into the year from the one before adds
   to the load, but not to the number of runs.
 - Only the year's own minutes are judged. So an overloaded run at the turn of the year may be nudged

@@ -49,7 +49,8 @@ The report lists the worst pileups as scheduled, and then:
       db        3 of 2  7      4h40m   Sun 2027-01-31 00:00  billing payroll
 
 A pileup that recurs with the same jobs and load is one row. Rows are ranked by load as a multiple of
-capacity. Among a pileup's jobs, `poll*2` means two runs of `poll` at once.
+capacity, and then by their time in all. Among a pileup's jobs, `poll*2` means two runs of `poll` at
+once.
 
 ## The job file
 `#` begins a comment. Declare a resource, as `resource NAME CAPACITY`, above the jobs that use it. A
@@ -67,21 +68,46 @@ steps and three-letter names. If neither the day nor the weekday begins with `*`
 either matches. Dates that don't exist, such as April 31, have no runs.
 
 ## What's proved and what's tested
-**Proved:** given each job's runs, a resource's load at each minute is the sum of what the runs that
-are going hold, and its peak is the largest of those loads.
+The proofs start from the jobs as they were read, with the numbers that each field lists, and stop at
+the figures that the report is given to print. They don't show that the program finishes, or that it
+can't crash.
 
-**Checked on every run,** for the year that is examined. It's proved that no proposal can be made
-without passing these checks. If the search ever failed one, the program would crash and print no
-report.
+**Proved,** for any jobs and any calendar that passes the check below:
+- A job's runs are exactly the minutes that its five fields name. None is on a date that doesn't
+  exist, or is counted on the day that such a date rolls forward to.
+- The calendar reaches far enough for the longest run and the largest shift, so no run is missed.
+- A resource's load at each minute is the sum of what the runs that are going hold, and its peak is
+  the largest of those loads.
+- Each pileup is real. It stands for whole overloads that peak at its load with the same jobs, and
+  its first time, number of times and overloaded time are theirs.
+- Every overloaded minute is in a pileup. If no resource is declared twice, neither is any pileup
+  listed twice.
+- Pileups are ranked worst first, and none that `--top` leaves out is worse than one that's listed.
+- A job is found to overlap itself just when one of the year's runs starts while an earlier one is
+  going. The first time, the number of times and the shortest gap are right.
+
+**Checked on every run,** for the year that is examined. It's proved that no calendar or proposal can
+be made without passing these checks, and that the checks mean what is said here. If timegm's answers
+failed the first, the program would exit with 2. If the search failed another, it would crash. Either
+way it would print no report.
+- The calendar has each real date once, in order, and no other. Its weekdays follow one another.
 - A pinned job keeps its schedule.
-- All of a job's runs move by one shift, which is within its allowance.
+- All of a job's runs that touch the year, before or after they move, move by one shift, which is
+  within its allowance.
 - Each job has exactly as many runs as before.
 - No resource's peak load is higher than before.
 
-**Only tested:** reading the file, the calendar, expanding a schedule into the runs that those checks
-count, finding pileups and self-overlaps, printing the report, and that the search finds good shifts
-that pass. The calendar, the runs, the loads and the revised schedules are compared with a separate
-calendar and cron on generated jobs. The search may miss the best arrangement.
+**Only tested:**
+- Reading the file, including which numbers a field's text lists, and refusing a resource that's
+  declared twice.
+- That timegm's answers pass the check, and that its first weekday is right. This is tried for each
+  year of a 400-year cycle.
+- That the search finds good shifts that pass the checks. It may miss the best arrangement.
+- Writing the report: that each section is about the right schedules, the names of a pileup's jobs,
+  each resource's overloaded time, the total of runs, and how dates and schedules are written.
+
+On generated jobs, the runs, the loads, the revised schedules and the report's pileups, resources and
+self-overlaps are compared with a slow model, which uses a separate calendar and cron.
 
 A thousand daily jobs take a few seconds. A heavily overloaded mix, with frequent jobs and allowances
 of up to a day, took 2 seconds for 100 jobs, 30 for 1,000 and 3 minutes for 5,000.
