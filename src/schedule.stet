@@ -134,11 +134,7 @@ fn Schedule.times_of_day(self) -> List<Int> {
   }
 
   var times = List<Int>()
-  for at, hour in @hours.values {
-    invariant every each in 0..minutes_per_day {
-      if @names_time(each) and each / 60 < (@hours.values.get(at) else 24) { times.has(each) }
-    }
-
+  for hour in @hours.values {
     for done, minute in @minutes.values {
       invariant every each in times {
         @names_time(each) and each < hour * 60 + (@minutes.values.get(done) else 60)
