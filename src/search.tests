@@ -41,6 +41,26 @@ test "a run from the year before can't be moved so as to raise a peak in January
   ]) == [0, 0, 0]
 }
 
+test "the year's last run can't be moved so as to raise a peak in the next January" {
+  // December 31, 2027 is a Friday. After 45 minutes, its run would last into the New Year job's.
+  expect shifts_for([
+    "0 23 * * fri takes=45m uses=db pinned",
+    "0 0 1 1 * takes=1h uses=net:9 pinned",
+    "0 23 * * fri takes=30m uses=db,net:9 move=+1h",
+  ]) == [0, 0, 30]
+}
+
+test "the year's first run can't be moved so as to raise a peak in the December before" {
+  // December 31 is a Thursday in 2026, and not in 2027.
+  expect shifts_for([
+    "{midnight} pinned",
+    "0 12 * * * takes=1h uses=net:10 pinned",
+    "0 23 31 12 * takes=1h uses=net:5 pinned",
+    "0 23 * * thu takes=1h uses=net:5 pinned",
+    "0 0 * * * takes=30m uses=db,net:5 move=-1h",
+  ]) == [0, 0, 0, 0, 0]
+}
+
 test "frequent jobs take turns" {
   expect shifts_for(["*/15 * * * * takes=5m uses=db move=1h"; 3]) == [5, -5, 0]
 }
