@@ -22,7 +22,11 @@ pub type Proposal {
     is_fair_move(@before.jobs[at], @after.jobs[at], @shifts[at], @calendar)
   }
   claim every resource in @before.resources {
-    peak_is_no_higher(@before.jobs, @after.jobs, resource.name, @calendar)
+    peak_is_no_higher(@before.jobs, @after.jobs, resource.name, @calendar, 0)
+  }
+  // Nor is a new peak hidden outside the year, anywhere that a shift could move its minutes to.
+  claim every resource in @before.resources {
+    peak_is_no_higher(@before.jobs, @after.jobs, resource.name, @calendar, farthest_shift)
   }
 
 spec fn is_fair_move(before: Job, after: Job, shift: Int, calendar: Calendar) -> Bool {
@@ -42,10 +46,16 @@ spec fn is_fair_move(before: Job, after: Job, shift: Int, calendar: Calendar) ->
       == before.schedule.runs_between(calendar, 0, calendar.length)
 }
 
-// Some minute of the year was at least as busy as every minute is now.
-spec fn peak_is_no_higher(before: [Job], after: [Job], resource: Str, calendar: Calendar) -> Bool {
-  any busiest in 0..calendar.length {
-    every minute in 0..calendar.length {
+// In the year and a margin on each side, some minute was at least as busy as every minute is now.
+spec fn peak_is_no_higher(
+  before: [Job],
+  after: [Job],
+  resource: Str,
+  calendar: Calendar,
+  margin: Int,
+) -> Bool {
+  any busiest in -margin..calendar.length + margin {
+    every minute in -margin..calendar.length + margin {
       load_at(after, resource, calendar, minute) <= load_at(before, resource, calendar, busiest)
     }
   }
@@ -89,7 +99,7 @@ fn moved(job: Job, shift: Int, calendar: Calendar) -> Job? {
 }
 
 fn raises_peak(before: [Job], after: [Job], resource: Str, calendar: Calendar) -> Bool {
-  claim result == not peak_is_no_higher(before, after, resource, calendar)
+  claim result == not peak_is_no_higher(before, after, resource, calendar, 0)
 
   load.peak(load.timeline(after, resource, calendar))
     > load.peak(load.timeline(before, resource, calendar))
