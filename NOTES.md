@@ -11,7 +11,8 @@
 1. A pinned job never moves.
 2. No run of any other job moves further than that job's allowance.
 3. Each job keeps exactly the same number of runs.
-4. The proposal never raises the peak load on any resource.
+4. The proposal never raises the peak load on any resource, either in the year or in the year
+   together with the week on each side of it.
 5. No job is counted as running on a date that doesn't exist, such as April 31, or on the day that
    such a date rolls forward to.
 6. A pileup that is reported is real, and no worse one is left out.

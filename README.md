@@ -95,7 +95,8 @@ way it would print no report.
 - All of a job's runs that touch the year, before or after they move, move by one shift, which is
   within its allowance.
 - Each job has exactly as many runs as before.
-- No resource's peak load is higher than before.
+- No resource's peak load is higher than before. Nor is it if the week on each side of the year is
+  taken in.
 
 **Only tested:**
 - Reading the file, including which numbers a field's text lists, and refusing a resource that's

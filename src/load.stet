@@ -1,5 +1,5 @@
 // How much of a resource is in use at each minute of the year.
-import ./calendar { Calendar }
+import ./calendar { Calendar, minutes_per_day }
 import ./jobs { Job }
 import ./schedule { starts_count_runs }
 
@@ -15,6 +15,9 @@ pub spec fn loads_of_year(jobs: [Job], resource: Str, calendar: Calendar) -> [In
   range_list(0, calendar.length).map(minute => load_at(jobs, resource, calendar, minute))
 }
 
+// How many minutes to take in on each side of the year.
+pub type Margin = Int where 0 <= it <= 7 * minutes_per_day
+
 // Returns the load on the resource at each minute of the year.
 pub fn timeline(jobs: [Job], resource: Str, calendar: Calendar) -> List<Int> {
   claim result.size == calendar.length
@@ -22,55 +25,69 @@ pub fn timeline(jobs: [Job], resource: Str, calendar: Calendar) -> List<Int> {
     result[minute] == load_at(jobs, resource, calendar, minute)
   }
 
-  var changes = List.filled(calendar.length, 0)
-  for at, job in jobs {
-    invariant every minute in 0..calendar.length {
-      changes[..minute + 1].sum() == load_at(jobs[..at], resource, calendar, minute)
+  timeline_with_margin(jobs, resource, calendar, 0)
+}
+
+// The same, from `margin` minutes before the year until as many after it.
+pub fn timeline_with_margin(
+  jobs: [Job],
+  resource: Str,
+  calendar: Calendar,
+  margin: Margin,
+) -> List<Int> {
+  claim result.size == calendar.length + 2 * margin
+  claim every at, load in result { load == load_at(jobs, resource, calendar, at - margin) }
+
+  var changes = List.filled(calendar.length + 2 * margin, 0)
+  for done, job in jobs {
+    invariant every at in 0..changes.size {
+      changes[..at + 1].sum() == load_at(jobs[..done], resource, calendar, at - margin)
     }
 
     amount = job.amount(resource)
     if amount > 0 {
-      starts = job.starts(calendar)
-      prove every minute in 0..calendar.length {
-        running_at(starts, job.length, minute) == job.runs_going(calendar, minute)
+      (from, to) = (1 - job.length - margin, calendar.length + margin)
+      starts = job.schedule.starts(calendar, from, to)
+      prove every at in 0..changes.size {
+        running_at(starts, job.length, at - margin) == job.runs_going(calendar, at - margin)
       } by {
         starts_count_runs(
           job.schedule,
           calendar,
-          1 - job.length,
-          calendar.length,
+          from,
+          to,
           starts,
-          minute + 1 - job.length,
-          minute + 1,
+          at - margin + 1 - job.length,
+          at - margin + 1,
         )
       }
 
-      add_runs(edit changes, starts, job.length, amount)
+      add_runs(edit changes, margin, starts, job.length, amount)
     }
   }
 
   running_totals(changes)
 }
 
-// Each item of `changes` is how much the load rises or falls at that minute.
-fn add_runs(edit changes: [Int], starts: [Int], length: Size, amount: Size) {
-  claim every minute in 0..changes.size {
-    changes[..minute + 1].sum()
-      == (old changes)[..minute + 1].sum() + amount * running_at(starts, length, minute)
+// Each item of `changes` is how much the load rises or falls at a minute, from `-margin` on.
+fn add_runs(edit changes: [Int], margin: Margin, starts: [Int], length: Size, amount: Size) {
+  claim every at in 0..changes.size {
+    changes[..at + 1].sum()
+      == (old changes)[..at + 1].sum() + amount * running_at(starts, length, at - margin)
   }
 
-  for at, start in starts {
-    invariant every minute in 0..changes.size {
-      changes[..minute + 1].sum()
-        == (old changes)[..minute + 1].sum() + amount * running_at(starts[..at], length, minute)
+  for done, start in starts {
+    invariant every at in 0..changes.size {
+      changes[..at + 1].sum()
+        == (old changes)[..at + 1].sum() + amount * running_at(starts[..done], length, at - margin)
     }
 
-    add_from(edit changes, start, amount)
-    add_from(edit changes, start + length, -amount)
+    add_from(edit changes, margin + start, amount)
+    add_from(edit changes, margin + start + length, -amount)
   }
 }
 
-// Changes the load from one minute on. That minute may be before the year or after it.
+// Changes the load from one minute on. That minute may be before the first or after the last.
 fn add_from(edit changes: [Int], from: Int, amount: Int) {
   claim every minute in 0..changes.size {
     changes[..minute + 1].sum()

@@ -19,12 +19,19 @@ pub fn starts(schedule: Str, year: Int, from: Int, to: Int) -> List<Int> {
 pub fn year_length(year: Int) -> Int { (337 + time.days_in_month(year, 2)) * 1440 }
 
 // Returns the load at each minute of the year, with each job on the schedule that's given for it.
-pub fn loads(jobs: [SampleJob], schedules: [Text], resource: Str, year: Int) -> List<Int> {
-  var totals = List.filled(year_length(year), 0)
+// A margin adds that many minutes on each side.
+pub fn loads(
+  jobs: [SampleJob],
+  schedules: [Text],
+  resource: Str,
+  year: Int,
+  margin: Int = 0,
+) -> List<Int> {
+  var totals = List.filled(year_length(year) + 2 * margin, 0)
   for at, job in jobs {
     amount = job.amount(resource)
-    for start in starts(schedules[at], year, -1440, totals.size) {
-      for minute in start..start + job.length.minutes {
+    for start in starts(schedules[at], year, -1440 - margin, year_length(year) + margin) {
+      for minute in margin + start..margin + start + job.length.minutes {
         if 0 <= minute < totals.size { totals[minute] += amount }
       }
     }

@@ -3,7 +3,7 @@
 // that check.
 import ./calendar { Calendar, minutes_per_day }
 import ./jobs { Job, Resource, Workload }
-import ./load { load_at }
+import ./load { Margin, load_at }
 
 // Shifts are meant to be small, so none goes beyond this, whatever the allowance.
 pub const farthest_shift = 7 * minutes_per_day
@@ -74,7 +74,8 @@ pub fn Proposal.checked(before: Workload, shifts: [Int], calendar: Calendar) -> 
   for at, job in before.jobs { jobs.push(try moved(job, shifts[at], calendar)) }
 
   for resource in before.resources {
-    if raises_peak(before.jobs, jobs, resource.name, calendar) { return none }
+    if raises_peak(before.jobs, jobs, resource.name, calendar, 0) { return none }
+    if raises_peak(before.jobs, jobs, resource.name, calendar, farthest_shift) { return none }
   }
 
   Proposal { calendar, before, after: Workload { resources: before.resources, jobs }, shifts }
@@ -98,9 +99,15 @@ fn moved(job: Job, shift: Int, calendar: Calendar) -> Job? {
   Job { ..job, schedule }
 }
 
-fn raises_peak(before: [Job], after: [Job], resource: Str, calendar: Calendar) -> Bool {
-  claim result == not peak_is_no_higher(before, after, resource, calendar, 0)
+fn raises_peak(
+  before: [Job],
+  after: [Job],
+  resource: Str,
+  calendar: Calendar,
+  margin: Margin,
+) -> Bool {
+  claim result == not peak_is_no_higher(before, after, resource, calendar, margin)
 
-  load.peak(load.timeline(after, resource, calendar))
-    > load.peak(load.timeline(before, resource, calendar))
+  load.peak(load.timeline_with_margin(after, resource, calendar, margin))
+    > load.peak(load.timeline_with_margin(before, resource, calendar, margin))
 }

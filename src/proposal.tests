@@ -29,6 +29,23 @@ test "a run can't be lost over the new year" {
   expect check([0, 0, 0, -1, 0]) is none
 }
 
+test "a peak can't rise just after the year, nor in a year that a higher one precedes" {
+  // December 31 is a Thursday in 2026, and a Friday in 2027.
+  workload = job_file.parse("""
+    resource db 9
+    resource net 9
+    job friday   0 23 * * fri takes=30m uses=db move=1h
+    job new_year 0 0 1 1 *    takes=1h  uses=db pinned
+    job thursday 0 9 * * thu  takes=1h  uses=net move=1h
+    job year_end 0 9 31 12 *  takes=1h  uses=net pinned
+    job daily    0 10 * * *   takes=1h  uses=net pinned
+    """)
+  calendar = Calendar.of(2027)
+  expect Proposal.checked(workload, [30, 0, -1, 0, 0], calendar) is not none
+  expect Proposal.checked(workload, [31, 0, 0, 0, 0], calendar) is none
+  expect Proposal.checked(workload, [0, 0, 1, 0, 0], calendar) is none
+}
+
 test "a shift can't pass a week, whatever the allowance" {
   workload = job_file.parse("job a 0 0 10 * * takes=366d move=9d")
   (sign, calendar) = (each(-1, 1), Calendar.of(2027))

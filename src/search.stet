@@ -21,7 +21,8 @@ pub fn propose(workload: Workload, calendar: Calendar) -> Proposal {
 
 fn find_shifts(workload: Workload, calendar: Calendar) -> List<Int> {
   var usages = Map.of(workload.resources, resource => {
-    (resource.name, Usage(resource.capacity, load.timeline(workload.jobs, resource.name, calendar)))
+    loads = load.timeline_with_margin(workload.jobs, resource.name, calendar, farthest_shift)
+    (resource.name, Usage(resource.capacity, loads, farthest_shift))
   })
 
   var movers = List<Mover>()
@@ -80,9 +81,10 @@ fn move_to_best(
   choices: [Shift],
   calendar: Calendar,
 ) -> Int {
-  // These are the runs that some choice would put in the year.
+  // These are the runs that some choice would put in the year or its margins.
   (earliest, latest) = (choices[0], choices[choices.size - 1])
-  starts = job.schedule.starts(calendar, 1 - job.length - latest, calendar.length - earliest)
+  (from, to) = (1 - job.length - farthest_shift, calendar.length + farthest_shift)
+  starts = job.schedule.starts(calendar, from - latest, to - earliest)
   spans = spans_of(starts, job.length)
   if present == 0 and not job.uses.any((name, _) => usages[name].is_overloaded_during(spans, 0)) {
     return 0

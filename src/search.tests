@@ -112,7 +112,11 @@ test "by the model, the printed schedules keep every promise and add no strain" 
 
   var relief = 0.0
   for (name, capacity) in capacities {
-    (was, now) = (model.loads(jobs, before, name, year), model.loads(jobs, after, name, year))
+    week = 7 * 1440
+    wide_was = model.loads(jobs, before, name, year, week)
+    wide_now = model.loads(jobs, after, name, year, week)
+    expect (wide_now.max() else 0) <= (wide_was.max() else 0)
+    (was, now) = (wide_was[week..week + end], wide_now[week..week + end])
     expect (now.max() else 0) <= (was.max() else 0)
     relief += strain(was, capacity) - strain(now, capacity)
   }

@@ -3,7 +3,7 @@
 //
 // A resource's *strain* is the square of its load above capacity, summed over the year's minutes.
 // Squaring makes two small overloads better than one large one.
-import ./load
+import ./load { Margin }
 
 // From `from` up to but not including `to`, this many of a job's runs are going.
 pub data Span { from: Int, to: Int, runs: Int }
@@ -25,39 +25,47 @@ pub fn spans_of(starts: [Int], length: Int) -> List<Span> {
 
 pub type Usage {
   capacity: Int,
-  ceiling: Int,  // The peak before any job moved.
-  loads: List<Int>,
+  loads: List<Int>,  // At each minute of the year, and of a margin on each side of it.
+  margin: Margin,
+  year_length: Size,
+  year_ceiling: Int,    // The year's peak before any job moved.
+  margin_ceiling: Int,  // The same, with the margins.
 }
 
-pub fn Usage.new(capacity: Int, take loads: List<Int>) -> Usage {
-  Usage { capacity, ceiling: load.peak(loads), loads }
+pub fn Usage.new(capacity: Int, take loads: List<Int>, margin: Margin) -> Usage {
+  year = loads[margin..loads.size - margin]
+  (year_length, year_ceiling, margin_ceiling) = (year.size, load.peak(year), load.peak(loads))
+  Usage { capacity, loads, margin, year_length, year_ceiling, margin_ceiling }
 }
 
 // Adds a job's runs, or with a negative amount takes them away.
 pub fn Usage.add(edit self, spans: [Span], shift: Int, amount: Int) {
   for span in spans {
-    (from, to) = @within_year(span, shift)
+    (from, to) = @indexes(span, shift, 0, @loads.size)
     for edit each_load in @loads[from..to] { each_load += span.runs * amount }
   }
 }
 
+// Whether the spans meet an overload within the year.
 pub fn Usage.is_overloaded_during(self, spans: [Span], shift: Int) -> Bool {
   spans.any(span => {
-    (from, to) = @within_year(span, shift)
+    (from, to) = @indexes(span, shift, @margin, @margin + @year_length)
     @loads[from..to].any(each_load => each_load > @capacity)
   })
 }
 
-fn Usage.within_year(self, span: Span, shift: Int) -> (Int, Int) {
-  ((span.from + shift).clamp(0, @loads.size), (span.to + shift).clamp(0, @loads.size))
+// Returns the part of `loads[low..high]` that the shifted span covers.
+fn Usage.indexes(self, span: Span, shift: Int, low: Int, high: Int) -> (Int, Int) {
+  offset = @margin + shift
+  ((span.from + offset).clamp(low, high), (span.to + offset).clamp(low, high))
 }
 
-// What a job adds: strain, and minutes above the ceiling. These are exact, so that equally good
+// What a job adds: strain, and minutes above a ceiling. These are exact, so that equally good
 // shifts tie and the smallest wins.
 data Harm { strain: i128 = 0, breaches: Int = 0 }
 
 // Returns the strain that adding a job at each shift would add, in units of the capacity squared.
-// It's infinite where the load would pass the ceiling.
+// It's infinite where the load would pass a ceiling.
 pub fn Usage.costs(self, spans: [Span], shifts: [Int], amount: Int) -> List<F64> {
   var costs = List<F64>(), harm = Harm {}
   for at, shift in shifts {
@@ -85,8 +93,12 @@ pub fn Usage.costs(self, spans: [Span], shifts: [Int], amount: Int) -> List<F64>
 
 // Adds to `harm` what an extra load does in one minute, or with a sign of -1 takes that away.
 inline fn Usage.count(self, edit harm: Harm, minute: Int, extra: Int, sign: Int) {
-  before = @loads.get(minute) else return  // Only the year's own minutes are judged.
+  before = @loads.get(@margin + minute) else return
+  is_in_year = 0 <= minute < @year_length
+  harm.breaches += sign
+    * Int(before + extra > if is_in_year { @year_ceiling } else { @margin_ceiling })
+  if not is_in_year { return }
+
   (excess_before, excess) = (max(before - @capacity, 0), max(before + extra - @capacity, 0))
   harm.strain += i128(sign * (excess - excess_before)) * (excess + excess_before)
-  harm.breaches += sign * Int(before + extra > @ceiling)
 }

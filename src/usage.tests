@@ -13,29 +13,36 @@ fn rising(offsets: [Offset]) -> List<Int> { Set.of(offsets).keys().map(each => I
 
 fn strain(loads: [Int], capacity: Int) -> Int { loads.sum(each => max(each - capacity, 0).pow(2)) }
 
+fn peak(loads: [Int]) -> Int { loads.max() else panic("there are minutes") }
+
+// The year has 11 minutes, and a margin of 2 on each side.
 test "costs and loads are what adding each run a minute at a time gives" (
-  background: [Small; 10],
+  background: [Small; 13],
+  last_load: Offset,
   starts: List<Offset>,
   offsets: List<Offset>,
   length: Small,
   amount: Small,
   capacity: Small,
 ) {
-  loads = background[..].map(each => Int(each)) + [9]
+  small = background[..].map(each => Int(each))
+  loads = small[..12] + [9, small[12], last_load + 6]
   (spans, shifts) = (spans_of(rising(starts), length), rising(offsets))
-  costs = Usage(capacity, loads).costs(spans, shifts, amount)
+  costs = Usage(capacity, loads, 2).costs(spans, shifts, amount)
   for at, shift in shifts {
-    var expected = copy loads, usage = Usage(capacity, loads)
+    var expected = copy loads, usage = Usage(capacity, loads, 2)
     var meets_overload = false
     for start in rising(starts) {
-      for minute in max(start + shift, 0)..min(start + shift + length, loads.size) {
-        expected[minute] += amount
-        if loads[minute] > capacity { meets_overload = true }
+      for minute in max(start + shift, -2)..min(start + shift + length, 13) {
+        expected[minute + 2] += amount
+        if 0 <= minute < 11 and loads[minute + 2] > capacity { meets_overload = true }
       }
     }
 
-    added = F64(strain(expected, capacity) - strain(loads, capacity)) / F64(capacity * capacity)
-    expect costs[at] == if expected.any(each => each > 9) { F64.infinity() } else { added }
+    added = strain(expected[2..13], capacity) - strain(loads[2..13], capacity)
+    raises_peak = peak(expected[2..13]) > 9 or peak(expected) > peak(loads)
+    expect costs[at]
+      == if raises_peak { F64.infinity() } else { F64(added) / F64(capacity * capacity) }
     expect usage.is_overloaded_during(spans, shift) == meets_overload
     usage.add(spans, shift, amount)
     expect usage.loads == expected
