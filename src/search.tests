@@ -61,6 +61,17 @@ test "the year's first run can't be moved so as to raise a peak in the December 
   ]) == [0, 0, 0, 0, 0]
 }
 
+test "pushing an overload out of the year is no reason to move" {
+  // The last run is on December 31, and is as overloaded on January 1.
+  expect shifts_for(["0 23 * * fri takes=1h uses=db:2 move=+1h"]) == [0]
+
+  // Ten minutes later is as good as it gets.
+  expect shifts_for([
+    "0 23 * * fri takes=10m uses=db pinned",
+    "0 23 * * fri takes=1h uses=db:2 move=+1h",
+  ]) == [0, 10]
+}
+
 test "frequent jobs take turns" {
   expect shifts_for(["*/15 * * * * takes=5m uses=db move=1h"; 3]) == [5, -5, 0]
 }
