@@ -1,6 +1,7 @@
 import ./job_file
+import ./jobs { RunLength }
 import ./model
-import ./samples { SampleJobs, SampleYear, capacities, file_of }
+import ./samples { Move, Sample, SampleJobs, SampleYear, Units, capacities, file_of }
 
 fn shifts_for(jobs: [Str]) -> List<Int> {
   var text = "resource db 1\nresource net 10\n"
@@ -97,6 +98,21 @@ test "a job doesn't move to a date that some months lack" {
 test "a job doesn't lose a run over the new year" {
   friday = "0 0 * * fri takes=30m uses=db"
   expect shifts_for(["{friday} pinned", "{friday} move=-2h"]) == [0, 0]
+}
+
+test "a job that would meet the same load at any time is left where it is" (
+  sample: Sample,
+  length: RunLength,
+  move: Move,
+  background: Units,
+  year: SampleYear,
+) {
+  var text = "resource db 1\njob big {sample.text()} takes={length}m uses=db:2 {move.option}\n"
+  if background > 0 {
+    text.add("job steady * * * * * takes=1m uses=db:{background} pinned\n")
+  }
+
+  expect propose(job_file.parse(text), Calendar.of(year.number)).shifts[0] == 0
 }
 
 fn strain(loads: [Int], capacity: Int) -> F64 {
