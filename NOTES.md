@@ -28,8 +28,9 @@
   then by which comes first.
 - A run belongs to the year that it starts in. One that lasts into the year from the one before adds
   to the load, but not to the number of runs.
-- Only the year's own minutes are judged. So an overloaded run at the turn of the year may be nudged
-  across it, although that only puts part of the overload in another year.
+- The report's figures are for the year's own minutes, but pushing an overload out of the year isn't
+  taken for relief. A shift is judged both by the year's minutes and by the minutes that it moves
+  them to, and on each resource the worse of the two counts.
 - A job that moves over midnight may swap a run at one end of the year for one at the other. A shift
   that would change the count is not offered: in 2027, a Friday job can't move to Thursday.
 - A shift is only offered if moving the five fields says it exactly, in every year. So `0 0 1 * *`

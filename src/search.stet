@@ -6,7 +6,7 @@ import ./load
 import ./proposal { Proposal, Shift, farthest_shift }
 import ./usage { Usage, spans_of }
 
-// Each round improves on the last, and by this many there's little left to gain.
+// By this many rounds there's little left to gain.
 const max_rounds = 20
 
 // A job that has somewhere to go. `choices` are its shifts, in order, and include 0.

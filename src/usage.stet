@@ -60,14 +60,38 @@ fn Usage.indexes(self, span: Span, shift: Int, low: Int, high: Int) -> (Int, Int
   ((span.from + offset).clamp(low, high), (span.to + offset).clamp(low, high))
 }
 
-// What a job adds: strain, and minutes above a ceiling. These are exact, so that equally good
-// shifts tie and the smallest wins.
-data Harm { strain: i128 = 0, breaches: Int = 0 }
-
 // Returns the strain that adding a job at each shift would add, in units of the capacity squared.
 // It's infinite where the load would pass a ceiling.
+//
+// A shift carries some of the job's minutes out of the year, and may bring others in. Those that
+// leave aren't relieved by leaving, so it's charged for whichever of the two add more strain.
 pub fn Usage.costs(self, spans: [Span], shifts: [Int], amount: Int) -> List<F64> {
-  var costs = List<F64>(), harm = Harm {}
+  this_year = @harms(clipped(spans, 0, @year_length), shifts, amount)
+  other_years = @harms(
+    clipped(spans, Int.min_value(), 0) + clipped(spans, @year_length, Int.max_value()),
+    shifts,
+    amount,
+  )
+  List.filled_by(shifts.size, at => {
+    (own, other) = (this_year[at], other_years[at])
+    strain = own.strain_in_year + max(own.strain_in_margins, other.strain_in_year)
+    cost = F64(strain) / (F64(@capacity) * F64(@capacity))
+    if own.breaches + other.breaches > 0 { F64.infinity() } else { cost }
+  })
+}
+
+fn clipped(spans: [Span], from: Int, to: Int) -> List<Span> {
+  spans
+    .filter(span => span.from < to and from < span.to)
+    .map(span => Span { ..span, from: max(span.from, from), to: min(span.to, to) })
+}
+
+// What a job adds: strain, and minutes above a ceiling. These are exact, so that equally good
+// shifts tie and the smallest wins.
+data Harm { strain_in_year: i128 = 0, strain_in_margins: i128 = 0, breaches: Int = 0 }
+
+fn Usage.harms(self, spans: [Span], shifts: [Int], amount: Int) -> List<Harm> {
+  var harms = List<Harm>(), harm = Harm {}
   for at, shift in shifts {
     if at > 0 and shifts[at - 1] == shift - 1 {
       // One minute later, each span has only lost its first minute and gained a last one.
@@ -84,21 +108,22 @@ pub fn Usage.costs(self, spans: [Span], shifts: [Int], amount: Int) -> List<F64>
       }
     }
 
-    cost = F64(harm.strain) / (F64(@capacity) * F64(@capacity))
-    costs.push(if harm.breaches > 0 { F64.infinity() } else { cost })
+    harms.push(harm)
   }
 
-  costs
+  harms
 }
 
 // Adds to `harm` what an extra load does in one minute, or with a sign of -1 takes that away.
 inline fn Usage.count(self, edit harm: Harm, minute: Int, extra: Int, sign: Int) {
   before = @loads.get(@margin + minute) else return
-  is_in_year = 0 <= minute < @year_length
-  harm.breaches += sign
-    * Int(before + extra > if is_in_year { @year_ceiling } else { @margin_ceiling })
-  if not is_in_year { return }
-
   (excess_before, excess) = (max(before - @capacity, 0), max(before + extra - @capacity, 0))
-  harm.strain += i128(sign * (excess - excess_before)) * (excess + excess_before)
+  strain = i128(sign * (excess - excess_before)) * (excess + excess_before)
+  if 0 <= minute < @year_length {
+    harm.strain_in_year += strain
+    harm.breaches += sign * Int(before + extra > @year_ceiling)
+  } else {
+    harm.strain_in_margins += strain
+    harm.breaches += sign * Int(before + extra > @margin_ceiling)
+  }
 }

@@ -13,6 +13,12 @@ fn rising(offsets: [Offset]) -> List<Int> { Set.of(offsets).keys().map(each => I
 
 fn strain(loads: [Int], capacity: Int) -> Int { loads.sum(each => max(each - capacity, 0).pow(2)) }
 
+// What is added in the 11 minutes from `from` on, as far as there are loads for them.
+fn added_strain(before: [Int], after: [Int], from: Int, capacity: Int) -> Int {
+  (low, high) = (from.clamp(0, before.size), (from + 11).clamp(0, before.size))
+  strain(after[low..high], capacity) - strain(before[low..high], capacity)
+}
+
 fn peak(loads: [Int]) -> Int { loads.max() else panic("there are minutes") }
 
 // The year has 11 minutes, and a margin of 2 on each side.
@@ -39,7 +45,11 @@ test "costs and loads are what adding each run a minute at a time gives" (
       }
     }
 
-    added = strain(expected[2..13], capacity) - strain(loads[2..13], capacity)
+    // The greater of what is added to the year's minutes, and to those that they have moved to.
+    added = max(
+      added_strain(loads, expected, 2, capacity),
+      added_strain(loads, expected, 2 + shift, capacity),
+    )
     raises_peak = peak(expected[2..13]) > 9 or peak(expected) > peak(loads)
     expect costs[at]
       == if raises_peak { F64.infinity() } else { F64(added) / F64(capacity * capacity) }
