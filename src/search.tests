@@ -73,6 +73,23 @@ test "pushing an overload out of the year is no reason to move" {
   ]) == [0, 10]
 }
 
+test "rounding doesn't make an equally good shift look better" {
+  // The last job adds a strain of 1/9 + 5/9 where it is, and of 3/9 + 3/9 a minute later.
+  workload = job_file.parse("""
+    resource db 3
+    resource net 3
+    job noon   0 12 * * * takes=1m uses=db:9,net:9 pinned
+    job first  0 0 * * *  takes=1m uses=db:3,net:5 pinned
+    job second 1 0 * * *  takes=1m uses=db:4,net:4 pinned
+    job yearly 0 0 1 6 *  takes=1m uses=db,net move=+1m
+    """)
+  expect propose(workload, Calendar.of(2027)).shifts == [0, 0, 0, 0]
+}
+
+test "a huge overload on one resource doesn't hide the relief of another" {
+  expect shifts_for(["{midnight} pinned", "{midnight},net:8000000000 move=1h"]) == [0, 30]
+}
+
 test "frequent jobs take turns" {
   expect shifts_for(["*/15 * * * * takes=5m uses=db move=1h"; 3]) == [5, -5, 0]
 }
