@@ -132,6 +132,37 @@ test "a job that would meet the same load at any time is left where it is" (
   expect propose(job_file.parse(text), Calendar.of(year.number)).shifts[0] == 0
 }
 
+type Small = Int where 1 <= it <= 6
+
+// A resource, what a job holds of it, and what others hold in each of the three minutes it can
+// take.
+data Choice { capacity: Small, amount: Small, is_huge: Bool, others: [Small; 3] }
+
+test "a job takes the smallest of the shifts that add exactly the least strain" (
+  resources: [Choice; 3],
+) {
+  var text = "", uses = List<Text>(), costs = [i128(0); 3]
+  for at, resource in resources {
+    amount = if resource.is_huge { resource.amount << 32 } else { resource.amount }
+    uses.push("r{at}:{amount}")
+    text.add("resource r{at} {resource.capacity}\n")
+    text.add("job peak{at} 0 12 1 6 * takes=1m uses=r{at}:{amount + 6} pinned\n")
+    for minute, others in resource.others {
+      text.add("job other{at}{minute} {minute} 0 1 6 * takes=1m uses=r{at}:{others} pinned\n")
+
+      // Every capacity divides 60, so these shares of it are whole numbers.
+      (was, now) = (max(others - resource.capacity, 0), max(others + amount - resource.capacity, 0))
+      (was_share, now_share) =
+        (i128(was * 60 / resource.capacity), i128(now * 60 / resource.capacity))
+      costs[minute] += now_share * now_share - was_share * was_share
+    }
+  }
+
+  text.add("job mover 0 0 1 6 * takes=1m uses={uses.join(",")} move=+2m\n")
+  expect propose(job_file.parse(text), Calendar.of(2027)).shifts.last()
+    == costs.find_min_by(cost => cost)
+}
+
 fn strain(loads: [Int], capacity: Int) -> F64 {
   F64(loads.sum(each => max(each - capacity, 0).pow(2))) / F64(capacity * capacity)
 }
