@@ -1,6 +1,7 @@
 // Looks for small shifts that relieve the pileups. Each job in turn goes to the shift that adds the
 // least strain, with the others where they are, until none wants to move.
 import ./calendar { Calendar }
+import ./costs { Costs }
 import ./jobs { Job, Workload }
 import ./load
 import ./proposal { Proposal, Shift, farthest_shift }
@@ -90,18 +91,17 @@ fn move_to_best(
     return 0
   }
 
-  var costs = List.filled(choices.size, 0.0)
+  var costs = Costs(choices.size)
   for name, amount in job.uses {
-    usages[name].add(spans, present, -amount)
-    for at, cost in usages[name].costs(spans, choices, amount) { costs[at] += cost }
+    edit usage = usages[name]
+    usage.add(spans, present, -amount)
+    costs.add(usage.costs(spans, choices, amount), usage.capacity)
   }
 
-  // The present shift is under every ceiling, so the best one is too. A tie goes to the smaller
-  // shift, which also brings a job back once the others have made room, and then to the later one.
-  (_, best) = List
-      .filled_by(choices.size, at => (costs[at], choices[at]))
-      .min_by(((cost, shift)) => (cost, shift.abs(), -shift))
-    else panic("0 is always a choice")
+  // A tie goes to the smaller shift, which also brings a job back once the others have made room,
+  // and then to the later one.
+  best = costs.cheapest().map(at => choices[at]).min_by(shift => (shift.abs(), -shift))
+    else panic("the present shift is under every ceiling")
   for name, amount in job.uses { usages[name].add(spans, best, amount) }
   best
 }

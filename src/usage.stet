@@ -24,7 +24,7 @@ pub fn spans_of(starts: [Int], length: Int) -> List<Span> {
 }
 
 pub type Usage {
-  capacity: Int,
+  pub readonly capacity: Int,
   loads: List<Int>,  // At each minute of the year, and of a margin on each side of it.
   margin: Margin,
   year_length: Size,
@@ -60,12 +60,12 @@ fn Usage.indexes(self, span: Span, shift: Int, low: Int, high: Int) -> (Int, Int
   ((span.from + offset).clamp(low, high), (span.to + offset).clamp(low, high))
 }
 
-// Returns the strain that adding a job at each shift would add, in units of the capacity squared.
-// It's infinite where the load would pass a ceiling.
+// Returns the strain that adding a job at each shift would add, or none where the load would pass
+// a ceiling.
 //
 // A shift carries some of the job's minutes out of the year, and may bring others in. Those that
 // leave aren't relieved by leaving, so it's charged for whichever of the two add more strain.
-pub fn Usage.costs(self, spans: [Span], shifts: [Int], amount: Int) -> List<F64> {
+pub fn Usage.costs(self, spans: [Span], shifts: [Int], amount: Int) -> List<i128?> {
   this_year = @harms(clipped(spans, 0, @year_length), shifts, amount)
   other_years = @harms(
     clipped(spans, Int.min_value(), 0) + clipped(spans, @year_length, Int.max_value()),
@@ -75,8 +75,7 @@ pub fn Usage.costs(self, spans: [Span], shifts: [Int], amount: Int) -> List<F64>
   List.filled_by(shifts.size, at => {
     (own, other) = (this_year[at], other_years[at])
     strain = own.strain_in_year + max(own.strain_in_margins, other.strain_in_year)
-    cost = F64(strain) / (F64(@capacity) * F64(@capacity))
-    if own.breaches + other.breaches > 0 { F64.infinity() } else { cost }
+    if own.breaches + other.breaches > 0 { none } else { strain }
   })
 }
 
@@ -86,8 +85,7 @@ fn clipped(spans: [Span], from: Int, to: Int) -> List<Span> {
     .map(span => Span { ..span, from: max(span.from, from), to: min(span.to, to) })
 }
 
-// What a job adds: strain, and minutes above a ceiling. These are exact, so that equally good
-// shifts tie and the smallest wins.
+// What a job adds: strain, and minutes above a ceiling.
 data Harm { strain_in_year: i128 = 0, strain_in_margins: i128 = 0, breaches: Int = 0 }
 
 fn Usage.harms(self, spans: [Span], shifts: [Int], amount: Int) -> List<Harm> {

@@ -51,8 +51,7 @@ test "costs and loads are what adding each run a minute at a time gives" (
       added_strain(loads, expected, 2 + shift, capacity),
     )
     raises_peak = peak(expected[2..13]) > 9 or peak(expected) > peak(loads)
-    expect costs[at]
-      == if raises_peak { F64.infinity() } else { F64(added) / F64(capacity * capacity) }
+    expect costs[at] == if raises_peak { none } else { i128(added) }
     expect usage.is_overloaded_during(spans, shift) == meets_overload
     usage.add(spans, shift, amount)
     expect usage.loads == expected
