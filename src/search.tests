@@ -1,3 +1,4 @@
+import tasks
 import ./job_file
 import ./jobs { RunLength }
 import ./model
@@ -161,6 +162,24 @@ test "a job takes the smallest of the shifts that add exactly the least strain" 
   text.add("job mover 0 0 1 6 * takes=1m uses={uses.join(",")} move=+2m\n")
   expect propose(job_file.parse(text), Calendar.of(2027)).shifts.last()
     == costs.find_min_by(cost => cost)
+}
+
+// A year of one resource's loads takes over 4 MB, so this is too little for a hundred of them.
+const memory_limit = 350 << 20
+
+test "a resource for each of many hosts doesn't fill the memory" {
+  var text = ""
+  for host in 0..100 {
+    text.add("resource host{host} 1\n")
+    text.add("job backup{host} 0 0 * * * takes=30m uses=host{host} pinned\n")
+    text.add("job logs{host} 0 0 * * * takes=5m uses=host{host} move=5m\n")
+  }
+
+  shifts = tasks.isolated(limits: tasks.Limits { memory: memory_limit }, () => {
+    propose(job_file.parse(text), Calendar.of(2027)).shifts
+  })
+
+  expect shifts.chunks(2).all(pair => pair == [0, -5])
 }
 
 fn strain(loads: [Int], capacity: Int) -> F64 {
