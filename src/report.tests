@@ -1,3 +1,4 @@
+import tasks
 import ./job_file
 import ./model
 import ./samples { SampleJob, SampleJobs, SampleYear, capacities, file_of }
@@ -114,4 +115,30 @@ test "the report on a crowded year is the model's" {
     },
   ]
   compare_with_model(jobs, 2028, each(3, 100))
+}
+
+// How jobs may be spread over many resources.
+type Shape = unused | a_job_each | all_share_one_more | one_job_holds_all
+
+fn wide_file(shape: Shape, count: Int) -> Text {
+  names = List.filled_by(count, at => "r{at}")
+  job = "0 23 * * fri takes=1h move=5m"
+  jobs: List<Text> = match shape {
+    :unused => []
+    :a_job_each => names.map(name => "job {name} {job} uses={name}:2\n")
+    :all_share_one_more => names.map(name => "job {name} {job} uses={name}:2,net\n")
+    :one_job_holds_all => ["job all {job} uses={names.map(name => "{name}:2").join(",")}\n"]
+  }
+
+  "resource net 1\n" + names.map(name => "resource {name} 1\n").join("") + jobs.join("")
+}
+
+test "no step from the file to the report keeps a year of loads for every resource" {
+  set_time_limit(120s)
+  text = wide_file(each(Shape.all), 100)
+  report = tasks.isolated(limits: tasks.Limits { memory: 350 << 20 }, () => {
+    write(search.propose(job_file.parse(text), Calendar.of(2027)), 10)
+  })
+
+  expect rows_under("Resources", report).size == 101
 }
