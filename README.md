@@ -111,4 +111,5 @@ On generated jobs, the runs, the loads, the revised schedules and the report's p
 self-overlaps are compared with a slow model, which uses a separate calendar and cron.
 
 A thousand daily jobs take a few seconds. A heavily overloaded mix, with frequent jobs and allowances
-of up to a day, took 2 seconds for 100 jobs, 30 for 1,000 and 3 minutes for 5,000.
+of up to a day, took 2 seconds for 100 jobs, 30 for 1,000 and 3 minutes for 5,000. Each resource
+adds 10 to 30 ms, and the loads never take more than about 300 MB, however many resources there are.

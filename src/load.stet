@@ -103,6 +103,7 @@ fn running_totals(changes: [Int]) -> List<Int> {
   claim every at in 0..changes.size { result[at] == changes[..at + 1].sum() }
 
   var totals = List<Int>(), total = 0
+  totals.reserve(changes.size)
   for change in changes {
     total += change
     totals.push(total)

@@ -3,12 +3,15 @@
 import ./calendar { Calendar }
 import ./costs { Costs }
 import ./jobs { Job, Workload }
-import ./load
+import ./layout { Layout }
 import ./proposal { Proposal, Shift, farthest_shift }
-import ./usage { Usage, spans_of }
+import ./usage { spans_of }
 
 // By this many rounds there's little left to gain.
 const max_rounds = 20
+
+// This many take under 300 MB. More resources make the search slower, and no larger.
+const max_kept_usages = 64
 
 // A job that has somewhere to go. `choices` are its shifts, in order, and include 0.
 data Mover { index: Size, choices: List<Shift> }
@@ -16,16 +19,11 @@ data Mover { index: Size, choices: List<Shift> }
 pub fn propose(workload: Workload, calendar: Calendar) -> Proposal {
   claim identical(result.before, workload) and result.calendar == calendar
 
-  Proposal.checked(workload, find_shifts(workload, calendar), calendar)
+  Proposal.checked(workload, find_shifts(workload, calendar, max_kept_usages), calendar)
     else panic("the search broke a promise")
 }
 
-fn find_shifts(workload: Workload, calendar: Calendar) -> List<Int> {
-  var usages = Map.of(workload.resources, resource => {
-    loads = load.timeline_with_margin(workload.jobs, resource.name, calendar, farthest_shift)
-    (resource.name, Usage(resource.capacity, loads, farthest_shift))
-  })
-
+fn find_shifts(workload: Workload, calendar: Calendar, max_kept: Size) -> List<Int> {
   var movers = List<Mover>()
   for index, job in workload.jobs {
     choices = choices_for(job, calendar)
@@ -35,13 +33,13 @@ fn find_shifts(workload: Workload, calendar: Calendar) -> List<Int> {
   // The jobs with the least freedom go first, or others would take the only places they can reach.
   movers.sort_by(mover => (mover.choices.size, -workload.jobs[mover.index].length))
 
+  var layout = Layout(workload, movers.map(mover => mover.index), calendar, max_kept)
   var shifts = List.filled(workload.jobs.size, 0)
   for _ in 0..max_rounds {
     previous = copy shifts
     for mover in movers {
       job = workload.jobs[mover.index]
-      shifts[mover.index] =
-        move_to_best(edit usages, job, shifts[mover.index], mover.choices, calendar)
+      shifts[mover.index] = move_to_best(edit layout, mover, job, shifts[mover.index])
     }
 
     if shifts == previous { break }
@@ -75,33 +73,33 @@ fn runs_in_year(starts: [Int], shift: Int, calendar: Calendar) -> Int {
 }
 
 // Moves a job's load from its present shift to its best one, and returns that.
-fn move_to_best(
-  edit usages: Map<Text, Usage>,
-  job: Job,
-  present: Int,
-  choices: [Shift],
-  calendar: Calendar,
-) -> Int {
+fn move_to_best(edit layout: Layout, mover: Mover, job: Job, present: Int) -> Int {
+  choices = mover.choices
+
   // These are the runs that some choice would put in the year or its margins.
   (earliest, latest) = (choices[0], choices[choices.size - 1])
-  (from, to) = (1 - job.length - farthest_shift, calendar.length + farthest_shift)
-  starts = job.schedule.starts(calendar, from - latest, to - earliest)
+  (from, to) = (1 - job.length - farthest_shift, layout.calendar.length + farthest_shift)
+  starts = job.schedule.starts(layout.calendar, from - latest, to - earliest)
   spans = spans_of(starts, job.length)
-  if present == 0 and not job.uses.any((name, _) => usages[name].is_overloaded_during(spans, 0)) {
-    return 0
-  }
+  is_content = present == 0 and not job.uses.any((name, _) => {
+    layout.with_usage(name, usage => usage.is_overloaded_during(spans, 0))
+  })
 
+  if is_content { return 0 }
+
+  layout.lift(mover.index, spans, present)
   var costs = Costs(choices.size)
   for name, amount in job.uses {
-    edit usage = usages[name]
-    usage.add(spans, present, -amount)
-    costs.add(usage.costs(spans, choices, amount), usage.capacity)
+    layout.with_usage(
+      name,
+      usage => costs.add(usage.costs(spans, choices, amount), usage.limits.capacity),
+    )
   }
 
   // A tie goes to the smaller shift, which also brings a job back once the others have made room,
   // and then to the later one.
   best = costs.cheapest().map(at => choices[at]).min_by(shift => (shift.abs(), -shift))
     else panic("the present shift is under every ceiling")
-  for name, amount in job.uses { usages[name].add(spans, best, amount) }
+  layout.place(mover.index, job, spans, best)
   best
 }

@@ -164,6 +164,14 @@ test "a job takes the smallest of the shifts that add exactly the least strain" 
     == costs.find_min_by(cost => cost)
 }
 
+test "the shifts don't depend on how many usages are kept" (jobs: SampleJobs, year: SampleYear) {
+  (workload, calendar) = (job_file.parse(file_of(jobs)), Calendar.of(year.number))
+  with_all_kept = find_shifts(workload, calendar, capacities.size)
+  for max_kept in 0..capacities.size {
+    expect find_shifts(workload, calendar, max_kept) == with_all_kept
+  }
+}
+
 // A year of one resource's loads takes over 4 MB, so this is too little for a hundred of them.
 const memory_limit = 350 << 20
 

@@ -23,19 +23,28 @@ pub fn spans_of(starts: [Int], length: Int) -> List<Span> {
   spans
 }
 
-pub type Usage {
-  pub readonly capacity: Int,
-  loads: List<Int>,  // At each minute of the year, and of a margin on each side of it.
-  margin: Margin,
-  year_length: Size,
+// What a resource's load is held to.
+pub data Limits {
+  capacity: Int,
   year_ceiling: Int,    // The year's peak before any job moved.
   margin_ceiling: Int,  // The same, with the margins.
 }
 
-pub fn Usage.new(capacity: Int, take loads: List<Int>, margin: Margin) -> Usage {
+pub fn Limits.new(capacity: Int, loads: [Int], margin: Margin) -> Limits {
   year = loads[margin..loads.size - margin]
-  (year_length, year_ceiling, margin_ceiling) = (year.size, load.peak(year), load.peak(loads))
-  Usage { capacity, loads, margin, year_length, year_ceiling, margin_ceiling }
+  Limits { capacity, year_ceiling: load.peak(year), margin_ceiling: load.peak(loads) }
+}
+
+pub type Usage {
+  pub readonly limits: Limits,
+  loads: List<Int>,  // At each minute of the year, and of a margin on each side of it.
+  margin: Margin,
+  year_length: Size,
+}
+
+pub fn Usage.new(limits: Limits, take loads: List<Int>, margin: Margin) -> Usage {
+  year_length = loads.size - 2 * margin
+  Usage { limits, loads, margin, year_length }
 }
 
 // Adds a job's runs, or with a negative amount takes them away.
@@ -50,7 +59,7 @@ pub fn Usage.add(edit self, spans: [Span], shift: Int, amount: Int) {
 pub fn Usage.is_overloaded_during(self, spans: [Span], shift: Int) -> Bool {
   spans.any(span => {
     (from, to) = @indexes(span, shift, @margin, @margin + @year_length)
-    @loads[from..to].any(each_load => each_load > @capacity)
+    @loads[from..to].any(each_load => each_load > @limits.capacity)
   })
 }
 
@@ -115,13 +124,14 @@ fn Usage.harms(self, spans: [Span], shifts: [Int], amount: Int) -> List<Harm> {
 // Adds to `harm` what an extra load does in one minute, or with a sign of -1 takes that away.
 inline fn Usage.count(self, edit harm: Harm, minute: Int, extra: Int, sign: Int) {
   before = @loads.get(@margin + minute) else return
-  (excess_before, excess) = (max(before - @capacity, 0), max(before + extra - @capacity, 0))
+  (excess_before, excess) =
+    (max(before - @limits.capacity, 0), max(before + extra - @limits.capacity, 0))
   strain = i128(sign * (excess - excess_before)) * (excess + excess_before)
   if 0 <= minute < @year_length {
     harm.strain_in_year += strain
-    harm.breaches += sign * Int(before + extra > @year_ceiling)
+    harm.breaches += sign * Int(before + extra > @limits.year_ceiling)
   } else {
     harm.strain_in_margins += strain
-    harm.breaches += sign * Int(before + extra > @margin_ceiling)
+    harm.breaches += sign * Int(before + extra > @limits.margin_ceiling)
   }
 }

@@ -33,10 +33,11 @@ test "costs and loads are what adding each run a minute at a time gives" (
 ) {
   small = background[..].map(each => Int(each))
   loads = small[..12] + [9, small[12], last_load + 6]
+  limits = Limits(capacity, loads, 2)
   (spans, shifts) = (spans_of(rising(starts), length), rising(offsets))
-  costs = Usage(capacity, loads, 2).costs(spans, shifts, amount)
+  costs = Usage(limits, loads, 2).costs(spans, shifts, amount)
   for at, shift in shifts {
-    var expected = copy loads, usage = Usage(capacity, loads, 2)
+    var expected = copy loads, usage = Usage(limits, loads, 2)
     var meets_overload = false
     for start in rising(starts) {
       for minute in max(start + shift, -2)..min(start + shift + length, 13) {

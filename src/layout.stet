@@ -1,0 +1,70 @@
+// Where the search has put each job so far, and the usage of each resource that follows from that.
+//
+// A Usage takes over 4 MB, so only a few are kept. Any other is worked out whenever it's needed.
+import ./calendar { Calendar }
+import ./jobs { Job, Workload }
+import ./load
+import ./proposal { farthest_shift }
+import ./usage { Limits, Span, Usage }
+
+pub type Layout {
+  pub readonly calendar: Calendar,
+  jobs: List<Job>,  // With their schedules as they are now.
+  limits: Map<Text, Limits>,
+  kept: Map<Text, Usage>,
+}
+
+// Only the resources of the jobs in `moving` can be asked about. Of those, it keeps the `max_kept`
+// that most of them use.
+pub fn Layout.new(
+  workload: Workload,
+  moving: [Size],
+  calendar: Calendar,
+  max_kept: Size,
+) -> Layout {
+  var users = Map<Text, Int>()
+  for index in moving {
+    for name, _ in workload.jobs[index].uses { users.increment(name) }
+  }
+
+  var layout = Layout { calendar, jobs: workload.jobs, limits: Map(), kept: Map() }
+  needed = workload.resources.filter(resource => users.has(resource.name))
+  for resource in needed.sorted_by(resource => -users[resource.name]) {
+    loads = layout.loads(resource.name)
+    limits = Limits(resource.capacity, loads, farthest_shift)
+    layout.limits[resource.name] = limits
+    if layout.kept.size < max_kept {
+      layout.kept[resource.name] = Usage(limits, loads, farthest_shift)
+    }
+  }
+
+  layout
+}
+
+fn Layout.loads(self, resource: Str) -> List<Int> {
+  load.timeline_with_margin(@jobs, resource, @calendar, farthest_shift)
+}
+
+fn Layout.work_out(self, resource: Str) -> Usage {
+  Usage(@limits[resource], @loads(resource), farthest_shift)
+}
+
+pub fn Layout.with_usage<R: Owned>(self, resource: Str, look: fn(Usage) -> R) -> R {
+  if @kept.get(resource) is some(usage) { look(usage) } else { look(@work_out(resource)) }
+}
+
+// Takes away a job, whose runs are `spans` moved by `shift`.
+pub fn Layout.lift(edit self, index: Size, spans: [Span], shift: Int) {
+  for name, amount in replace(edit @jobs[index].uses, Map()) {
+    if edit @kept.get(name) is some(usage) { usage.add(spans, shift, -amount) }
+  }
+}
+
+// Puts back a job that was lifted. `job` and `spans` are as it was first scheduled.
+pub fn Layout.place(edit self, index: Size, job: Job, spans: [Span], shift: Int) {
+  schedule = job.schedule.shifted(shift) else panic("every choice can be written as a schedule")
+  @jobs[index] = Job { ..job, schedule }
+  for name, amount in job.uses {
+    if edit @kept.get(name) is some(usage) { usage.add(spans, shift, amount) }
+  }
+}
