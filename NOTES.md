@@ -2,8 +2,15 @@
 
 ## Open questions
 - **Are the promises about one year, or about all years?** They are taken to be about the year that
-  is examined. In another year weekdays fall on other dates, so a weekly job may meet a monthly one
-  that it missed in this year, and a job that moved from Monday to Sunday may have 53 runs for 52.
+  is examined, so a revised schedule that stays in use can raise a later year's peak. For 2027, a
+  daily job may be moved onto one that runs on February 29. Weekdays also fall on other dates, so a
+  weekly job may meet a monthly one that it missed, and a job that moved from Monday to Sunday may
+  have 53 runs for 52. The alternative is to hold the peaks in all 14 kinds of year, which would be
+  slower and would offer fewer shifts.
+- **Is an unbroken overload one pileup, however many peaks it has?** It is taken to be. So if a
+  resource is over its capacity all year, it gets one row, for its highest load. A nightly load of
+  10 on it isn't listed if one night reaches 11, though milder pileups elsewhere are. The alternative
+  is a row for each peak within an overload, which would give one midnight rush several rows.
 - **May the runs of one job move by different amounts?** It is taken that they may not, so the gaps
   between them stay as they are. A job that overlaps itself is therefore reported, and not cured.
 

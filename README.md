@@ -14,6 +14,7 @@ folder as the program.
 With no file it reads standard input. `--year` is this year by default, and `--top N` lists N pileups
 in place of 10. It exits with 0 if it printed a report, even if pileups remain, with 1 for a mistake
 in the file, with 2 if it couldn't start or read the file, and with 3 if its output was lost.
+If its reader stops early, as `head` does, it ends quietly with 141.
 
 This is example.jobs:
 
@@ -101,9 +102,11 @@ way it would print no report.
 **Only tested:**
 - Reading the file, including which numbers a field's text lists, and refusing a resource that's
   declared twice.
+- Looking up how much of a resource a job holds, which the proofs about loads rely on.
 - That timegm's answers pass the check, and that its first weekday is right. This is tried for each
   year of a 400-year cycle.
-- That the search finds good shifts that pass the checks. It may miss the best arrangement.
+- That the search finds good shifts that pass the checks, leaves alone a job that no shift could
+  help, and stays within its memory. It may miss the best arrangement.
 - Writing the report: that each section is about the right schedules, the names of a pileup's jobs,
   each resource's overloaded time, the total of runs, and how dates and schedules are written.
 
@@ -111,5 +114,5 @@ On generated jobs, the runs, the loads, the revised schedules and the report's p
 self-overlaps are compared with a slow model, which uses a separate calendar and cron.
 
 A thousand daily jobs take a few seconds. A heavily overloaded mix, with frequent jobs and allowances
-of up to a day, took 2 seconds for 100 jobs, 30 for 1,000 and 3 minutes for 5,000. Each resource
-adds 10 to 30 ms, and the loads never take more than about 300 MB, however many resources there are.
+of up to a day, took 3 seconds for 100 jobs, 25 for 400 and a minute for 1,000. Each resource adds 10
+to 30 ms, and the loads never take more than about 300 MB, however many resources there are.
