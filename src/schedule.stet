@@ -140,6 +140,7 @@ fn Schedule.times_of_day(self) -> List<Int> {
         @names_time(each) and each < hour * 60 + (@minutes.values.get(done) else 60)
       }
 
+      // No earlier time of day has been missed.
       invariant every each in 0..minutes_per_day {
         if @names_time(each) and each < hour * 60 + (@minutes.values.get(done) else 60) {
           times.has(each)
