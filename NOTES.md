@@ -1,20 +1,12 @@
 # Notes
 
 ## Open questions
-- **Are the promises about one year, or about all years?** They are taken to be about the year that
-  is examined, so a revised schedule that stays in use can raise a later year's peak. For 2027, a
-  daily job may be moved onto one that runs on February 29. Weekdays also fall on other dates, so a
-  weekly job may meet a monthly one that it missed, and a job that moved from Monday to Sunday may
-  have 53 runs for 52. The alternative is to hold the peaks in all 14 kinds of year, which would be
-  slower and would offer fewer shifts.
-- **Is an unbroken overload one pileup, however many peaks it has?** It is taken to be. So if a
-  resource is over its capacity all year, it gets one row, for its highest load. A nightly load of
-  10 on it isn't listed if one night reaches 11, though milder pileups elsewhere are. The alternative
-  is a row for each peak within an overload, which would give one midnight rush several rows.
-- **May the runs of one job move by different amounts?** It is taken that they may not, so the gaps
-  between them stay as they are. A job that overlaps itself is therefore reported, and not cured.
+None.
 
 ## Rules that must always hold
+They are about the year that is examined. Rules 1 to 4 also hold when a chain moves or an early
+start is cured.
+
 1. A pinned job never moves.
 2. No run of any other job moves further than that job's allowance.
 3. Each job keeps exactly the same number of runs.
@@ -23,12 +15,16 @@
 5. No job is counted as running on a date that doesn't exist, such as April 31, or on the day that
    such a date rolls forward to.
 6. A pileup that is reported is real, and no worse one is left out.
+7. Each run that starts in the year, before or after it moves, follows the same run of each job that
+   it comes after as it did, and is no more too early than it was.
+8. Every early start in the report is real, and none is left out.
 
 ## Other rules
 - A run holds its resources from its first minute until its length has passed, so another may start
   in the minute that it ends. A load equal to the capacity isn't an overload.
 - An overload is an unbroken stretch of minutes over a capacity. Its load and its jobs are those of
-  the first minute at its peak, and all of its minutes count toward its pileup's time.
+  the first minute at its peak, and all of its minutes count toward its pileup's time. So a resource
+  that is over its capacity all year gets one row, for its highest load.
 - A pileup's row counts each job's runs at its first time only. So `a*2 b` also stands for a later
   `a b*2` with the same load.
 - Pileups that tie in load and in time are listed by the order of their resources in the file, and
@@ -38,17 +34,28 @@
 - The report's figures are for the year's own minutes, but pushing an overload out of the year isn't
   taken for relief. A shift is judged both by the year's minutes and by the minutes that it moves
   them to, and on each resource the worse of the two counts.
+- Early starts are judged in the same way: by the runs that were in the year and by those that are
+  in it after the shift, and for each job and named job the worse of the two counts.
+- All of a job's runs move by one shift, so a job that overlaps itself is reported, and not cured.
 - A job that moves over midnight may swap a run at one end of the year for one at the other. A shift
   that would change the count is not offered: in 2027, a Friday job can't move to Thursday.
 - A shift is only offered if moving the five fields says it exactly, in every year. So `0 0 1 * *`
   can't move earlier, and `0 23 30 * *` can't move past midnight. Unchanged fields keep their text.
 - No shift of more than 7 days is tried, whatever the allowance.
-- The search lowers the square of each overload, as a share of capacity, summed over all minutes and
+- The search first lowers the minutes too early, summed over all runs and named jobs, even where
+  they can't reach zero, and even if overloads grow longer.
+- Then it lowers the square of each overload, as a share of capacity, summed over all minutes and
   resources. So it may trade a short, tall pileup for longer, lower ones. Of equally good shifts it
-  takes the smallest, and then the later. It goes over the jobs at most 20 times.
+  takes the smallest, and then the later. It goes over the jobs at most 20 times for each of the two.
+- Jobs that `after=` links may move together. Of equally good ways to move them, the search takes the
+  one whose shifts add up to the least, and then the later.
+- A frequent job that keeps step with another may move by a whole number of its own intervals. It's
+  then listed with that shift, though its schedule reads the same.
 - A peak can't rise even on a resource that has capacity to spare.
 - Names are case-sensitive, have no spaces, and are unique among jobs and among resources. A
   resource's name has no comma or colon.
+- Only a file's first mistake is reported. Unknown names in `after=` are looked for once every line
+  has been read, and circles after that.
 - Amounts and capacities are whole numbers from 1 to 2^53. A file is refused if the amount times the
   minutes of a run, summed over a resource's jobs, is more than that.
 - Shorthands such as `@daily`, and `L`, `?` and `#` in a field, aren't accepted.
