@@ -48,6 +48,18 @@ test "a mistake is reported with its line" {
     ("job a 0 0 * * * takes=5m pinned uses=db,db", "names db twice"),
     ("job a 0 0 * * * takes=5m pinned uses=db:-1", "whole number"),
     ("job a 0 0 * * * takes=1m pinned uses=db:9007199254740992", "too large to count"),
+    ("job a 0 0 * * * takes=5m pinned after=nobody", "no job named \"nobody\""),
+    ("job a 0 0 * * * takes=5m pinned after=db", "no job named \"db\""),
+    ("job a 0 0 * * * takes=5m pinned after=", "no job named \"\""),
+    ("job a 0 0 * * * takes=5m pinned after=bills,", "no job named \"\""),
+    ("job a 0 0 * * * takes=5m pinned after=x,y\njob x,y 0 0 * * * takes=5m pinned", "named \"x\""),
+    ("job a 0 0 * * * takes=5m pinned after=bills,backup,bills", "names bills twice"),
+    ("job a 0 0 * * * takes=5m pinned after=bills after=backup", "only one after="),
+    ("job a 0 0 * * * takes=5m pinned after=bills gap=1m gap=1m", "only one gap="),
+    ("job a 0 0 * * * takes=5m pinned after=bills gap=1d1m", "from 0m to 1d"),
+    ("job a 0 0 * * * takes=5m pinned after=bills gap=-1m", "isn't a time"),
+    ("job a 0 0 * * * takes=5m pinned gap=0m", "gap= needs after="),
+    ("job a 0 0 * * * takes=5m pinned after=bills,a", "a comes after itself"),
   )
 
   _ = parse("{example}\n{line}") catch e {
@@ -56,6 +68,30 @@ test "a mistake is reported with its line" {
   }
 
   panic("the line was accepted")
+}
+
+test "a job may come after jobs anywhere in the file" {
+  workload = parse("""
+    job fetch   0 0 * * * takes=5m pinned
+    job load    0 1 * * * takes=5m gap=1d after=extract,fetch pinned
+    job extract 0 0 * * * takes=5m pinned after=fetch
+    """)
+  expect workload.jobs.map(job => job.leaders) == [[], [2, 0], [0]]
+  expect workload.jobs.map(job => job.gap) == [0, 1440, 0]
+}
+
+test "a circle is reported at the file's first job that is in one" {
+  // The first job leads to a circle, and the second lies between two.
+  text = """
+    job a 0 0 * * * takes=5m pinned after=e
+    job b 0 0 * * * takes=5m pinned after=e
+
+    job c 0 0 * * * takes=5m pinned after=b,d
+    job d 0 0 * * * takes=5m pinned after=c
+    job e 0 0 * * * takes=5m pinned after=f
+    job f 0 0 * * * takes=5m pinned after=e
+    """
+  expect parse(text) fails InvalidLine { number: 4, .. }
 }
 
 test "the limit on a resource's load counts every job, and every minute of a run" {

@@ -16,12 +16,17 @@ pub data Resource { name: Text, capacity: Amount }
 // How many minutes a job may move in each direction.
 pub type Allowance = pinned | movable(earlier: Size, later: Size)
 
+// A safety margin between the end of a run and the start of one that comes after it.
+pub type Gap = Int where 0 <= it <= minutes_per_day
+
 pub data Job {
   name: Text,
   schedule: Schedule,
   length: RunLength,
   uses: Map<Text, Amount>,  // What each run holds of each resource, by the resource's name.
   allowance: Allowance,
+  leaders: List<Size>,  // The jobs that it comes after, by their positions in the workload.
+  gap: Gap,
 }
 
 pub data Workload { resources: List<Resource>, jobs: List<Job> }

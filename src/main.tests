@@ -117,6 +117,20 @@ test "each kind of bad input has its exit code" with scenarios {
   })
 }
 
+test "a circle of jobs is a mistake" with scenarios {
+  input = """
+    job mail 0 4 * * * takes=5m pinned after=load
+    job extract 0 0 * * * takes=45m move=1h after=load
+    job transform 0 1 * * * takes=30m move=1h after=extract
+    job load 0 2 * * * takes=20m move=1h after=transform
+    """
+  message = "spread: line 2: extract comes after itself, directly or through other jobs\n"
+  with_tool(() => {
+    expect run_command("--year 2027", input: input)
+      == CommandResult { exit_code: 1, stderr: message }
+  })
+}
+
 test "a reader that goes away ends the tool with 141" with scenarios {
   with_tool(() => {
     process = start_command("jobs")
