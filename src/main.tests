@@ -117,6 +117,27 @@ test "each kind of bad input has its exit code" with scenarios {
   })
 }
 
+test "early starts are listed in the file's order, whatever --top is" with scenarios {
+  input = """
+    job report  0 0 * * sun takes=5m  pinned after=fetch,extract,done gap=5m
+    job extract 0 0 * * *   takes=45m pinned
+    job fetch   0 0 * * *   takes=10m pinned after=extract
+    job done    0 9 * * *   takes=10m pinned
+    """
+  listed = """
+    Resources: none
+
+    Jobs that start too early:
+      job     after    by up to    times
+      report  fetch    15m -> 15m  52 -> 52
+      report  extract  50m -> 50m  52 -> 52
+      fetch   extract  45m -> 45m  365 -> 365
+
+    Jobs that overlap themselves: none
+    """
+  with_tool(() => expect run_command("--year 2027 --top 1", input: input).stdout.contains(listed))
+}
+
 test "a circle of jobs is a mistake" with scenarios {
   input = """
     job mail 0 4 * * * takes=5m pinned after=load

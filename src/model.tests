@@ -97,6 +97,25 @@ pub fn self_overlaps(schedule: Str, length: Int, year: Int) -> List<(Int, Int)> 
   found
 }
 
+// The start of the run that one follows, and how many minutes too early it is.
+pub data Following { run: Int?, early: Int }
+
+// Follows each of the `minutes`, which are in order, back to a run of the leader, however old. No
+// sample has runs more than 45 years apart, unless it has none.
+pub fn follow(minutes: [Int], leader: Str, length_and_gap: Int, year: Int) -> List<Following> {
+  var runs = starts(leader, year, -40 * 1440, 380 * 1440)
+  if not runs.any(run => run < -8 * 1440) {
+    runs = starts(leader, year, -45 * 366 * 1440, 380 * 1440)
+  }
+
+  var next = 0
+  minutes.map(minute => {
+    while next < runs.size and runs[next] <= minute { next += 1 }
+    run = runs.get(next - 1) else return Following { run: none, early: 0 }
+    Following { run, early: max(run + length_and_gap - minute, 0) }
+  })
+}
+
 pub fn format_time(year: Int, minute: Int) -> Text {
   zone.format("%a %Y-%m-%d %H:%M", new_year_of(year) + 1m * minute)
 }

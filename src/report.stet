@@ -4,20 +4,25 @@ import ./calendar { Calendar }
 import ./jobs { Resource, Workload }
 import ./load
 import ./minutes
+import ./order
 import ./pileups
 import ./proposal { Proposal }
 
 // `top` is the most pileups to list.
 pub fn write(proposal: Proposal, top: Int) -> Text {
-  sections = [
+  var sections: List<Text> = [
     summary(proposal),
     worst_pileups("Worst pileups as scheduled", proposal.before, proposal.calendar, top),
     revised_schedules(proposal),
     resources(proposal),
-    self_overlaps(proposal.after, proposal.calendar),
-    worst_pileups("Worst remaining pileups", proposal.after, proposal.calendar, top),
   ]
 
+  if proposal.before.jobs.any(job => not job.leaders.is_empty()) {
+    sections.push(early_starts(proposal))
+  }
+
+  sections.push(self_overlaps(proposal.after, proposal.calendar))
+  sections.push(worst_pileups("Worst remaining pileups", proposal.after, proposal.calendar, top))
   sections.join("\n")
 }
 
@@ -66,6 +71,20 @@ fn resources(proposal: Proposal) -> Text {
 fn peak_and_overload(resource: Resource, workload: Workload, calendar: Calendar) -> (Int, Text) {
   loads = load.timeline(workload.jobs, resource.name, calendar)
   (load.peak(loads), minutes.format(loads.count(each => each > resource.capacity)))
+}
+
+fn early_starts(proposal: Proposal) -> Text {
+  jobs = proposal.before.jobs
+  rows = order.early_starts(jobs, proposal.after.jobs, proposal.calendar).map(early => {
+    row([
+      jobs[early.job].name,
+      jobs[early.leader].name,
+      "{minutes.format(early.before.most)} -> {minutes.format(early.after.most)}",
+      "{early.before.times} -> {early.after.times}",
+    ])
+  })
+
+  section("Jobs that start too early", ["job", "after", "by up to", "times"], rows)
 }
 
 fn self_overlaps(workload: Workload, calendar: Calendar) -> Text {

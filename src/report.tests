@@ -1,7 +1,7 @@
 import tasks
 import ./job_file
 import ./model
-import ./samples { SampleJob, SampleJobs, SampleYear, capacities, file_of }
+import ./samples { SampleJob, SampleJobs, SampleOrder, SampleYear, capacities, file_of }
 import ./search
 
 // Returns the lines below a section's title and headings, with one space between their words.
@@ -52,9 +52,37 @@ fn expected_resources(jobs: [SampleJob], before: [Text], after: [Text], year: In
   })
 }
 
+fn expected_early_starts(
+  jobs: [SampleJob],
+  order: SampleOrder,
+  before: [Text],
+  after: [Text],
+  year: Int,
+) -> List<Text> {
+  var rows = List<Text>(), has_leaders = false
+  for at in 0..jobs.size {
+    for leader in order.leaders(at, jobs.size) {
+      has_leaders = true
+      wait = jobs[leader].length.minutes + order.gaps[at].minutes
+      both = [before, after].map(schedules => {
+        starts = model.starts(schedules[at], year, 0, model.year_length(year))
+        model.follow(starts, schedules[leader], wait, year)
+          .map(run => run.early)
+          .filter(early => early > 0)
+      })
+
+      if both.all(early => early.is_empty()) { continue }
+      most = both.map(early => minutes.format(early.max() else 0)).join(" -> ")
+      rows.push("job{at} job{leader} {most} {both[0].size} -> {both[1].size}")
+    }
+  }
+
+  if has_leaders { rows } else { ["there is no such section"] }
+}
+
 // Only the revised schedules and their shifts come from the program. search.tests judges those.
-fn compare_with_model(jobs: [SampleJob], year: Int, top: Int) {
-  proposal = search.propose(job_file.parse(file_of(jobs)), Calendar.of(year))
+fn compare_with_model(jobs: [SampleJob], year: Int, top: Int, order: SampleOrder = SampleOrder {}) {
+  proposal = search.propose(job_file.parse(file_of(jobs, order)), Calendar.of(year))
   report = write(proposal, top)
   before = jobs.map(job => job.schedule.text())
   after = proposal.after.jobs.map(job => "{job.schedule}")
@@ -63,7 +91,7 @@ fn compare_with_model(jobs: [SampleJob], year: Int, top: Int) {
   for at, shift in proposal.shifts {
     count = model.starts(before[at], year, 0, model.year_length(year)).size
     runs += count
-    if after[at] == before[at] { continue }
+    if after[at] == before[at] and shift == 0 { continue }
     change = "{minutes.format(shift.abs())} {if shift < 0 { "earlier" } else { "later" }}"
     revised.push("job{at} {before[at]} {after[at]} {change} {count}")
   }
@@ -74,6 +102,8 @@ fn compare_with_model(jobs: [SampleJob], year: Int, top: Int) {
     == expected_pileups(jobs, before, year, top)
   expect rows_under("Revised schedules", report) == revised
   expect rows_under("Resources", report) == expected_resources(jobs, before, after, year)
+  expect rows_under("Jobs that start too early", report)
+    == expected_early_starts(jobs, order, before, after, year)
   expect rows_under("Jobs that overlap themselves", report)
     == expected_self_overlaps(jobs, after, year)
   expect rows_under("Worst remaining pileups", report) == expected_pileups(jobs, after, year, top)
@@ -84,6 +114,16 @@ type Top = Int where 1 <= it <= 12
 test "the report is the model's" (jobs: SampleJobs, year: SampleYear, top: Top) {
   set_time_limit(120s)
   compare_with_model(jobs, year.number, top)
+}
+
+test "the report on jobs that come after others is the model's" (
+  jobs: SampleJobs,
+  order: SampleOrder,
+  year: SampleYear,
+  top: Top,
+) {
+  set_time_limit(120s)
+  compare_with_model(jobs, year.number, top, order)
 }
 
 // Generated jobs are often too few, or run on too few days, to meet.

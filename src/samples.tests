@@ -89,14 +89,39 @@ pub fn SampleJob.amount(self, resource: Str) -> Int {
 
 pub const capacities: [(Str, Int); 2] = [("db", 1), ("net", 3)]
 
+pub table SampleGap | minutes: Int {
+  absent            | 0
+  short             | 15
+  day               | 1440
+}
+
+// Which jobs come after which. So that there's no circle, they all name jobs above them in the
+// file, or all below.
+pub data SampleOrder {
+  comes_after: [[Bool; 5]; 5] = [[false; 5]; 5],
+  gaps: [SampleGap; 5] = [SampleGap.absent; 5],
+  names_those_below: Bool = false,
+}
+
+pub fn SampleOrder.leaders(self, job: Int, job_count: Int) -> List<Int> {
+  all = List.filled_by(job_count, at => at)
+  others = if @names_those_below { all[job + 1..].reversed() } else { copy all[..job] }
+  others.filter(other => @comes_after[job][other])
+}
+
 // Writes a job file, in which the jobs are named job0, job1 and so on.
-pub fn file_of(jobs: [SampleJob]) -> Text {
+pub fn file_of(jobs: [SampleJob], order: SampleOrder = SampleOrder {}) -> Text {
   var text = ""
   for (name, capacity) in capacities { text.add("resource {name} {capacity}\n") }
   for at, job in jobs {
     used = ["db", "net"].filter(name => job.amount(name) > 0)
     amounts = used.map(name => "{name}:{job.amount(name)}").join(",")
     text.add("job job{at} {job.schedule.text()} takes={job.length.minutes}m {job.move.option}")
+    leaders = order.leaders(at, jobs.size).map(leader => "job{leader}")
+    if not leaders.is_empty() {
+      text.add(" after={leaders.join(",")} gap={order.gaps[at].minutes}m")
+    }
+
     text.add(if used.is_empty() { "\n" } else { " uses={amounts}\n" })
   }
 
