@@ -4,6 +4,7 @@
 import ./calendar { Calendar, minutes_per_day }
 import ./jobs { Job, Resource, Workload }
 import ./load { Margin, load_at }
+import ./order { Move }
 
 // Shifts are meant to be small, so none goes beyond this, whatever the allowance.
 pub const farthest_shift = 7 * minutes_per_day
@@ -76,6 +77,14 @@ pub fn Proposal.checked(before: Workload, shifts: [Int], calendar: Calendar) -> 
   for resource in before.resources {
     if raises_peak(before.jobs, jobs, resource.name, calendar, 0) { return none }
     if raises_peak(before.jobs, jobs, resource.name, calendar, farthest_shift) { return none }
+  }
+
+  for at, job in before.jobs {
+    move = Move { before: job, after: jobs[at], shift: shifts[at] }
+    for leader in job.leaders {
+      leader_move = Move { before: before.jobs[leader], after: jobs[leader], shift: shifts[leader] }
+      if not order.keeps_order(move, leader_move, calendar) { return none }
+    }
   }
 
   Proposal { calendar, before, after: Workload { resources: before.resources, jobs }, shifts }

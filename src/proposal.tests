@@ -52,3 +52,39 @@ test "a shift can't pass a week, whatever the allowance" {
   expect Proposal.checked(workload, [sign * 7 * 1440], calendar) is not none
   expect Proposal.checked(workload, [sign * (7 * 1440 + 1)], calendar) is none
 }
+
+fn allows(leader: Str, job: Str, leader_shift: Int, shift: Int) -> Bool {
+  workload = job_file.parse("job a {leader} move=7d\njob b {job} takes=1m move=7d after=a")
+  Proposal.checked(workload, [leader_shift, shift], Calendar.of(2027)) is not none
+}
+
+test "a run can't become too early, or more so" {
+  leader = "0 1 * * * takes=30m"
+  expect allows(leader, "45 1 * * * gap=5m", 4, -6)
+  expect not allows(leader, "45 1 * * * gap=5m", 5, -6)
+  expect allows(leader, "10 1 * * *", 20, 20)
+  expect not allows(leader, "10 1 * * *", 20, 19)
+}
+
+test "a run can't follow another run, even if it wouldn't be too early for that one" {
+  leader = "0 * * * * takes=5m"
+  expect allows(leader, "30 1 * * *", 0, 29)
+  expect not allows(leader, "30 1 * * *", 0, each(30, 40, 60, -40))
+  expect allows(leader, "30 1 * * *", 40, 40)
+}
+
+test "a run whose leader last ran years ago can't come to follow its next run" {
+  workload = job_file.parse("""
+    job a 0 12 29 2 * takes=1m pinned
+    job b 0 11 29 2 * takes=1m move=+2h after=a
+    """)
+  expect Proposal.checked(workload, [0, 59], Calendar.of(2028)) is not none
+  expect Proposal.checked(workload, [0, 90], Calendar.of(2028)) is none
+}
+
+test "a run that moves into the year has to keep its order too" {
+  // Of the December 31sts that are near, only 2026's is a Thursday.
+  leader = "55 23 */30 12 thu takes=1m"
+  expect allows(leader, "50 23 * * *", 0, 9)
+  expect not allows(leader, "50 23 * * *", 0, 10)
+}

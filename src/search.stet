@@ -4,6 +4,7 @@ import ./calendar { Calendar }
 import ./costs { Costs }
 import ./jobs { Job, Workload }
 import ./layout { Layout }
+import ./links { Link }
 import ./proposal { Proposal, Shift, farthest_shift }
 import ./usage { spans_of }
 
@@ -34,12 +35,14 @@ fn find_shifts(workload: Workload, calendar: Calendar, max_kept: Size) -> List<I
   movers.sort_by(mover => (mover.choices.size, -workload.jobs[mover.index].length))
 
   var layout = Layout(workload, movers.map(mover => mover.index), calendar, max_kept)
+  all_links = links.links_by_job(workload.jobs, workload.jobs.map(reach_of), calendar)
   var shifts = List.filled(workload.jobs.size, 0)
   for _ in 0..max_rounds {
     previous = copy shifts
     for mover in movers {
       job = workload.jobs[mover.index]
-      shifts[mover.index] = move_to_best(edit layout, mover, job, shifts[mover.index])
+      held = held_by_links(mover, all_links[mover.index], shifts)
+      shifts[mover.index] = move_to_best(edit layout, held, job, shifts[mover.index])
     }
 
     if shifts == previous { break }
@@ -52,7 +55,7 @@ fn find_shifts(workload: Workload, calendar: Calendar, max_kept: Size) -> List<I
 // those that give the same schedule, only the smallest is kept.
 fn choices_for(job: Job, calendar: Calendar) -> List<Shift> {
   :movable(earlier, later) = job.allowance else return [0]
-  reach = min(max(earlier, later), farthest_shift)
+  reach = reach_of(job)
   starts = job.schedule.starts(calendar, -reach, calendar.length + reach)
   var choices: List<Shift> = [0], seen = Set.of(["{job.schedule}"])
   for distance in 1..=reach {
@@ -65,6 +68,22 @@ fn choices_for(job: Job, calendar: Calendar) -> List<Shift> {
   }
 
   choices.sorted()
+}
+
+fn reach_of(job: Job) -> Size {
+  :movable(earlier, later) = job.allowance else return 0
+  min(max(earlier, later), farthest_shift)
+}
+
+// Keeps the choices that a job can take alone, and that add no minutes too early.
+fn held_by_links(mover: Mover, own_links: [Frozen<Link>], shifts: [Int]) -> Mover {
+  present = links.minutes_early(own_links, mover.index, shifts[mover.index], shifts)
+    else panic("the present shifts keep every link")
+  choices = mover.choices.filter(shift => {
+    links.minutes_early(own_links, mover.index, shift, shifts) is some(early) and early <= present
+  })
+
+  Mover { ..mover, choices }
 }
 
 fn runs_in_year(starts: [Int], shift: Int, calendar: Calendar) -> Int {

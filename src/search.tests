@@ -2,7 +2,9 @@ import tasks
 import ./job_file
 import ./jobs { RunLength }
 import ./model
-import ./samples { Move, Sample, SampleJobs, SampleYear, Units, capacities, file_of }
+import ./samples {
+  Move, Sample, SampleJob, SampleJobs, SampleOrder, SampleYear, Units, capacities, file_of,
+}
 
 fn shifts_for(jobs: [Str]) -> List<Int> {
   var text = "resource db 1\nresource net 10\n"
@@ -118,6 +120,17 @@ test "a job doesn't lose a run over the new year" {
   expect shifts_for(["{friday} pinned", "{friday} move=-2h"]) == [0, 0]
 }
 
+test "a job stops short of its leader's end, its leader's next run and the job after it" {
+  billing = "0 1 * * * takes=1h uses=db pinned"
+  job = "0 1 * * * takes=1h uses=db"
+  expect shifts_for([billing, "{job} move=-1h after=job2 gap=5m", "0 0 * * * takes=35m pinned"])
+    == [0, -20, 0]
+  expect shifts_for([billing, "{job} move=+1h after=job2", "20 * * * * takes=5m pinned"])
+    == [0, 19, 0]
+  expect shifts_for([billing, "{job} move=+1h", "20 2 * * * takes=5m pinned after=job1"])
+    == [0, 20, 0]
+}
+
 test "a job that would meet the same load at any time is left where it is" (
   sample: Sample,
   length: RunLength,
@@ -196,11 +209,23 @@ fn strain(loads: [Int], capacity: Int) -> F64 {
 
 test "by the model, the printed schedules keep every promise and add no strain" (
   jobs: SampleJobs,
-  sample_year: SampleYear,
+  year: SampleYear,
 ) {
-  year = sample_year.number
+  judge_by_model(jobs, SampleOrder {}, year.number)
+}
+
+test "by the model, jobs that come after others keep every promise, and move only to gain" (
+  jobs: SampleJobs,
+  order: SampleOrder,
+  year: SampleYear,
+) {
+  set_time_limit(120s)
+  judge_by_model(jobs, order, year.number)
+}
+
+fn judge_by_model(jobs: [SampleJob], order: SampleOrder, year: Int) {
   end = model.year_length(year)
-  proposal = propose(job_file.parse(file_of(jobs)), Calendar.of(year))
+  proposal = propose(job_file.parse(file_of(jobs, order)), Calendar.of(year))
   before = jobs.map(job => job.schedule.text())
   after = proposal.after.jobs.map(job => "{job.schedule}")
   for at, job in jobs {
@@ -210,6 +235,22 @@ test "by the model, the printed schedules keep every promise and add no strain" 
     starts = model.starts(before[at], year, 0, end)
     expect model.starts(after[at], year, shift, end + shift) == starts.map(start => start + shift)
     expect model.starts(after[at], year, 0, end).size == starts.size
+  }
+
+  var cured = 0
+  for at, shift in proposal.shifts {
+    for leader in order.leaders(at, jobs.size) {
+      wait = jobs[leader].length.minutes + order.gaps[at].minutes
+      starts = model.starts(before[at], year, min(-shift, 0), end + max(-shift, 0))
+      was = model.follow(starts, before[leader], wait, year)
+      now = model.follow(starts.map(start => start + shift), after[leader], wait, year)
+      for run, start in starts {
+        expect now[run].run == was[run].run.map(followed => followed + proposal.shifts[leader])
+        expect now[run].early <= was[run].early
+        if 0 <= start < end { cured += was[run].early }
+        if 0 <= start + shift < end { cured -= now[run].early }
+      }
+    }
   }
 
   var relief = 0.0
@@ -223,5 +264,5 @@ test "by the model, the printed schedules keep every promise and add no strain" 
     relief += strain(was, capacity) - strain(now, capacity)
   }
 
-  expect relief > 0.0 or after == before
+  expect cured > 0 or cured == 0 and relief > 0.0 or after == before
 }

@@ -1,0 +1,121 @@
+// The search's summary of a job and one of its leaders: how they may move, and how many minutes too
+// early the job is then. That mostly depends on the *lag*, which is the job's shift less the
+// leader's.
+import ./calendar { Calendar }
+import ./jobs { Job }
+import ./order
+import ./proposal { farthest_shift }
+
+const largest_lag = 2 * farthest_shift
+
+// The lags at which runs follow the same runs as before, and are no more too early.
+pub data Lags { least: Int = -largest_lag, most: Int = largest_lag }
+
+fn Lags.has(self, lag: Int) -> Bool { @least <= lag <= @most }
+
+// `shortfall` is the lag at which it's just in time. That's negative if it has time to spare.
+data Run { start: Int, shortfall: Int, lags: Lags }
+
+pub type Link {
+  pub readonly job: Size,
+  pub readonly leader: Size,
+  pub readonly lags: Lags,  // For all the runs that start in the year as scheduled.
+  early_by_lag: List<Int>,  // Their minutes too early, at each lag from 0 until there are none.
+  edge_runs: List<Run>,     // Those that a shift could carry into the year or out of it.
+  year_length: Int,
+}
+
+// `reach` is the furthest that the job may move.
+pub fn Link.new(jobs: [Job], job: Size, leader: Size, reach: Size, calendar: Calendar) -> Link {
+  var lags = Lags {}, shortfalls = List<Int>(), edge_runs = List<Run>()
+  for run in runs_of(jobs[job], jobs[leader], reach, calendar) {
+    if run.start < reach or run.start >= calendar.length - reach { edge_runs.push(run) }
+    if not (0 <= run.start < calendar.length) { continue }
+    lags = Lags { least: max(lags.least, run.lags.least), most: min(lags.most, run.lags.most) }
+    if run.shortfall > 0 { shortfalls.push(run.shortfall) }
+  }
+
+  early_by_lag = minutes_left(shortfalls.sorted(), lags.most)
+  Link { job, leader, lags, early_by_lag, edge_runs, year_length: calendar.length }
+}
+
+fn runs_of(job: Job, leader: Job, reach: Size, calendar: Calendar) -> List<Run> {
+  // No lag lets a run meet one of the leader's that is outside this range.
+  wait = order.wait(job, leader)
+  (from, to) = (-reach - largest_lag - wait, calendar.length + reach + largest_lag)
+  leader_starts = leader.schedule.starts(calendar, from, to)
+  job.schedule.starts(calendar, -reach, calendar.length + reach).map(start => {
+    started = leader_starts.partition_point(each => each <= start)
+    (followed, next) =
+      (leader_starts.get(started - 1) else from, leader_starts.get(started) else to)
+    shortfall = followed + wait - start
+    Run { start, shortfall, lags: Lags { least: min(shortfall, 0), most: next - start - 1 } }
+  })
+}
+
+// Returns what is left of the sorted shortfalls at each lag, up to `most` or until nothing is.
+fn minutes_left(shortfalls: [Int], most: Int) -> List<Int> {
+  var totals = List<Int>(), total = shortfalls.sum()
+  for lag in 0..=most {
+    if total == 0 { break }
+    totals.push(total)
+    total -= shortfalls.size - shortfalls.partition_point(shortfall => shortfall <= lag)
+  }
+
+  totals
+}
+
+// Returns the minutes too early of the runs that start in the year as scheduled. Returns none if
+// the lag would break the promise for one of them.
+pub fn Link.early_at_lag(self, lag: Int) -> Int? {
+  if @lags.has(lag) { @early_by_lag.get(lag) else 0 } else { none }
+}
+
+// The same, but it also counts the runs that the shift brings into the year. Those that leave
+// aren't cured by leaving, so it's charged for whichever of the two are more too early.
+pub fn Link.minutes_early(self, shift: Int, leader_shift: Int) -> Int? {
+  lag = shift - leader_shift
+  early = try @early_at_lag(lag)
+  var gained = 0
+  for run in @edge_runs {
+    (was_in, is_in) = (0 <= run.start < @year_length, 0 <= run.start + shift < @year_length)
+    if is_in and not run.lags.has(lag) { return none }
+    gained += (Int(is_in) - Int(was_in)) * max(run.shortfall - lag, 0)
+  }
+
+  early + max(gained, 0)
+}
+
+// Returns each job's links, both to its leaders and to the jobs that come after it.
+pub fn links_by_job(jobs: [Job], reaches: [Size], calendar: Calendar) -> List<List<Frozen<Link>>> {
+  var links = List.filled_by(jobs.size, _ => List<Frozen<Link>>())
+  for at, job in jobs {
+    for leader in job.leaders {
+      link = Frozen.of(Link(jobs, at, leader, reaches[at], calendar))
+      links[at].push(link)
+      links[leader].push(link)
+    }
+  }
+
+  links
+}
+
+// Returns the job at its other end.
+pub fn Link.other(self, job: Size) -> Size {
+  if job == @job { @leader } else { @job }
+}
+
+// Returns the minutes too early on a job's links if it took `shift`, with the others at `shifts`.
+pub fn minutes_early(links: [Frozen<Link>], job: Size, shift: Int, shifts: [Int]) -> Int? {
+  var total = 0
+  for link in links {
+    other = shifts[link.other(job)]
+    total += try if job == link.job {
+      link.minutes_early(shift, other)
+    } else {
+      link.minutes_early(other, shift)
+    }
+  }
+
+  total
+}
