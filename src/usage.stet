@@ -3,6 +3,7 @@
 //
 // A resource's *strain* is the square of its load above capacity, summed over the year's minutes.
 // Squaring makes two small overloads better than one large one.
+import ./calendar { minutes_per_day }
 import ./load { Margin }
 
 // From `from` up to but not including `to`, this many of a job's runs are going.
@@ -97,20 +98,55 @@ fn clipped(spans: [Span], from: Int, to: Int) -> List<Span> {
 // What a job adds: strain, and minutes above a ceiling.
 data Harm { strain_in_year: i128 = 0, strain_in_margins: i128 = 0, breaches: Int = 0 }
 
+// A span that stands for this many, which would all do the same harm at each shift.
+data Repeat { span: Span, times: Int }
+
+// Enough to remember each day of the week.
+const repeats_to_compare = 8
+
+// Most days are like one shortly before, so a job's year folds into the spans of a few days.
+fn Usage.repeats(self, spans: [Span], earliest: Int, latest: Int) -> List<Repeat> {
+  var by_time_of_day = List.filled_by(minutes_per_day, _ => List<Repeat>())
+  for span in spans {
+    edit repeats = by_time_of_day[span.from.floor_mod(minutes_per_day)]
+    first = max(repeats.size - repeats_to_compare, 0)
+    found = repeats[first..].find_last_where(each => @are_alike(each.span, span, earliest, latest))
+    if found is some(at) {
+      repeats[first + at].times += 1
+    } else {
+      repeats.push(Repeat { span, times: 1 })
+    }
+  }
+
+  by_time_of_day.join([])
+}
+
+// Whether two spans, in order, stay in the year and meet the same loads at all of these shifts.
+fn Usage.are_alike(self, a: Span, b: Span, earliest: Int, latest: Int) -> Bool {
+  (from, to) = (@margin + earliest, @margin + latest)
+  a.runs == b.runs
+    and a.from + earliest >= 0
+    and b.to + latest <= @year_length
+    and @loads[a.from + from..a.to + to] == @loads[b.from + from..b.to + to]
+}
+
+// `shifts` has to be in order.
 fn Usage.harms(self, spans: [Span], shifts: [Int], amount: Int) -> List<Harm> {
+  if shifts.is_empty() { return [] }
+  repeats = @repeats(spans, shifts[0], shifts[shifts.size - 1])
   var harms = List<Harm>(), harm = Harm {}
   for at, shift in shifts {
     if at > 0 and shifts[at - 1] == shift - 1 {
       // One minute later, each span has only lost its first minute and gained a last one.
-      for span in spans {
-        @count(edit harm, span.from + shift - 1, span.runs * amount, -1)
-        @count(edit harm, span.to + shift - 1, span.runs * amount, 1)
+      for Repeat { span, times } in repeats {
+        @count(edit harm, span.from + shift - 1, span.runs * amount, -times)
+        @count(edit harm, span.to + shift - 1, span.runs * amount, times)
       }
     } else {
       harm = Harm {}
-      for span in spans {
+      for Repeat { span, times } in repeats {
         for minute in span.from + shift..span.to + shift {
-          @count(edit harm, minute, span.runs * amount, 1)
+          @count(edit harm, minute, span.runs * amount, times)
         }
       }
     }
@@ -121,17 +157,18 @@ fn Usage.harms(self, spans: [Span], shifts: [Int], amount: Int) -> List<Harm> {
   harms
 }
 
-// Adds to `harm` what an extra load does in one minute, or with a sign of -1 takes that away.
-inline fn Usage.count(self, edit harm: Harm, minute: Int, extra: Int, sign: Int) {
+// Adds to `harm` what an extra load does in so many minutes like this one, or if `times` is
+// negative takes that away.
+inline fn Usage.count(self, edit harm: Harm, minute: Int, extra: Int, times: Int) {
   before = @loads.get(@margin + minute) else return
   (excess_before, excess) =
     (max(before - @limits.capacity, 0), max(before + extra - @limits.capacity, 0))
-  strain = i128(sign * (excess - excess_before)) * (excess + excess_before)
+  strain = i128(excess - excess_before) * (excess + excess_before) * times
   if 0 <= minute < @year_length {
     harm.strain_in_year += strain
-    harm.breaches += sign * Int(before + extra > @limits.year_ceiling)
+    harm.breaches += times * Int(before + extra > @limits.year_ceiling)
   } else {
     harm.strain_in_margins += strain
-    harm.breaches += sign * Int(before + extra > @limits.margin_ceiling)
+    harm.breaches += times * Int(before + extra > @limits.margin_ceiling)
   }
 }

@@ -58,3 +58,30 @@ test "costs and loads are what adding each run a minute at a time gives" (
     expect usage.loads == expected
   }
 }
+
+// The year has 12 days, which are all alike but for one minute near a midnight.
+test "folding the days that are alike changes no cost" (
+  day: [Small; 5],
+  odd_day: Small,
+  odd_minute: Offset,
+  odd_load: Small,
+  starts: List<Small>,
+  offsets: List<Small>,
+  length: Small,
+  capacity: Small,
+) {
+  var loads = List.filled_by(12 * 1440 + 4, at => Int(day[at % 5]))
+  loads[odd_day * 1440 + odd_minute] += odd_load
+  usage = Usage(Limits(capacity, loads, 2), loads, 2)
+  times = rising(starts.map(start => Offset(start)))
+  all_starts =
+    List.filled_by(14, at => times.map(time => at * 1440 + time - 3)).flat_map(each => each)
+  (spans, shifts) =
+    (spans_of(all_starts, length), rising(offsets.map(offset => Offset(offset - 2))))
+  alone = spans.map(span => usage.harms([span], shifts, 1))
+  for at, harm in usage.harms(spans, shifts, 1) {
+    expect harm.strain_in_year == alone.sum(each => each[at].strain_in_year)
+    expect harm.strain_in_margins == alone.sum(each => each[at].strain_in_margins)
+    expect harm.breaches == alone.sum(each => each[at].breaches)
+  }
+}
