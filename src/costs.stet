@@ -4,31 +4,35 @@
 // are exact fractions, so that equally good shifts tie, and a huge strain can't hide a small one.
 import big { Integer }
 
+// Returns a denominator for costs on resources that have any of these capacities.
+pub fn denominator_for(capacities: [Int]) -> Integer {
+  var product = Integer.from_int(1)
+  for capacity in Set.of(capacities) { product = product.mul_int(capacity).mul_int(capacity) }
+  product
+}
+
 pub type Costs {
-  numerators: List<Integer?>,  // There's none for a shift that would raise a peak.
+  pub readonly numerators: List<Integer?>,  // There's none for a shift that would raise a peak.
   denominator: Integer,
 }
 
-pub fn Costs.new(shift_count: Size) -> Costs {
-  Costs {
-    numerators: List.filled_by(shift_count, _ => some(Integer.from_int(0))),
-    denominator: Integer.from_int(1),
-  }
+pub fn Costs.new(shift_count: Size, denominator: Integer) -> Costs {
+  Costs { numerators: List.filled_by(shift_count, _ => some(Integer.from_int(0))), denominator }
 }
 
 // Adds one resource's strain at each shift.
 pub fn Costs.add(edit self, strains: [i128?], capacity: Int) {
   require strains.size == @numerators.size
 
-  square = Integer.from_int(capacity).pow(2)
+  division =
+    @denominator.div_rem_floor(Integer.from_int(capacity).pow(2)) else panic("a capacity isn't 0")
   for at, strain in strains {
+    if strain == 0 { continue }
     @numerators[at] = match (@numerators[at], strain) {
-      (some(sum), some(more)) => sum.mul(square).add(Integer.from_i128(more).mul(@denominator))
+      (some(sum), some(more)) => sum.add(Integer.from_i128(more).mul(division.quotient))
       else => none
     }
   }
-
-  @denominator = @denominator.mul(square)
 }
 
 // Returns the positions of the shifts that cost the least, of those that raise no peak.

@@ -1,11 +1,13 @@
 // Where the search has put each job so far, and the usage of each resource that follows from that.
 //
 // A Usage takes over 4 MB, so only a few are kept. Any other is worked out whenever it's needed.
+import big { Integer }
 import ./calendar { Calendar }
+import ./costs { Costs }
 import ./jobs { Job, Workload }
 import ./load
 import ./proposal { farthest_shift }
-import ./usage { Limits, Span, Usage }
+import ./usage { Limits, Span, Usage, spans_of }
 
 pub type Layout {
   pub readonly calendar: Calendar,
@@ -51,6 +53,29 @@ fn Layout.work_out(self, resource: Str) -> Usage {
 
 pub fn Layout.with_usage<R: Owned>(self, resource: Str, look: fn(Usage) -> R) -> R {
   if @kept.get(resource) is some(usage) { look(usage) } else { look(@work_out(resource)) }
+}
+
+// Returns the runs that some of a job's `choices`, in order, would put in the year or its margins.
+pub fn Layout.spans(self, job: Job, choices: [Int]) -> List<Span> {
+  (earliest, latest) = (choices[0], choices[choices.size - 1])
+  (from, to) = (1 - job.length - farthest_shift, @calendar.length + farthest_shift)
+  spans_of(job.schedule.starts(@calendar, from - latest, to - earliest), job.length)
+}
+
+// Returns a denominator with which these jobs' costs can be added to each other.
+pub fn Layout.denominator(self, indexes: [Size]) -> Integer {
+  capacities = indexes.flat_map(index => @jobs[index].uses.map((name, _) => @limits[name].capacity))
+  costs.denominator_for(capacities)
+}
+
+// Returns what it would cost to put back a job that was lifted, at each of the shifts.
+pub fn Layout.costs(self, job: Job, spans: [Span], shifts: [Int], denominator: Integer) -> Costs {
+  var total = Costs(shifts.size, denominator)
+  for name, amount in job.uses {
+    @with_usage(name, usage => total.add(usage.costs(spans, shifts, amount), usage.limits.capacity))
+  }
+
+  total
 }
 
 // Takes away a job, whose runs are `spans` moved by `shift`.

@@ -1,12 +1,10 @@
 // Looks for small shifts that relieve the pileups. Each job in turn goes to the shift that adds the
 // least strain, with the others where they are, until none wants to move.
 import ./calendar { Calendar }
-import ./costs { Costs }
 import ./jobs { Job, Workload }
 import ./layout { Layout }
 import ./links { Link }
 import ./proposal { Proposal, Shift, farthest_shift }
-import ./usage { spans_of }
 
 // By this many rounds there's little left to gain.
 const max_rounds = 20
@@ -94,26 +92,16 @@ fn runs_in_year(starts: [Int], shift: Int, calendar: Calendar) -> Int {
 // Moves a job's load from its present shift to its best one, and returns that.
 fn move_to_best(edit layout: Layout, mover: Mover, job: Job, present: Int) -> Int {
   choices = mover.choices
-
-  // These are the runs that some choice would put in the year or its margins.
-  (earliest, latest) = (choices[0], choices[choices.size - 1])
-  (from, to) = (1 - job.length - farthest_shift, layout.calendar.length + farthest_shift)
-  starts = job.schedule.starts(layout.calendar, from - latest, to - earliest)
-  spans = spans_of(starts, job.length)
+  spans = layout.spans(job, choices)
   is_content = present == 0 and not job.uses.any((name, _) => {
     layout.with_usage(name, usage => usage.is_overloaded_during(spans, 0))
   })
 
   if is_content { return 0 }
 
+  denominator = layout.denominator([mover.index])
   layout.lift(mover.index, spans, present)
-  var costs = Costs(choices.size)
-  for name, amount in job.uses {
-    layout.with_usage(
-      name,
-      usage => costs.add(usage.costs(spans, choices, amount), usage.limits.capacity),
-    )
-  }
+  costs = layout.costs(job, spans, choices, denominator)
 
   // A tie goes to the smaller shift, which also brings a job back once the others have made room,
   // and then to the later one.
