@@ -105,6 +105,16 @@ pub fn Link.other(self, job: Size) -> Size {
   if job == @job { @leader } else { @job }
 }
 
+// Returns the earliest and the latest shift that the lags leave the other job, if one takes
+// `shift`.
+pub fn Link.range_of_other(self, job: Size, shift: Int) -> (Int, Int) {
+  if job == @job {
+    (shift - @lags.most, shift - @lags.least)
+  } else {
+    (shift + @lags.least, shift + @lags.most)
+  }
+}
+
 // Returns the minutes too early on a job's links if it took `shift`, with the others at `shifts`.
 pub fn minutes_early(links: [Frozen<Link>], job: Size, shift: Int, shifts: [Int]) -> Int? {
   var total = 0
