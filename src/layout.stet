@@ -63,8 +63,8 @@ pub fn Layout.spans(self, job: Job, choices: [Int]) -> List<Span> {
 }
 
 // Returns a denominator with which these jobs' costs can be added to each other.
-pub fn Layout.denominator(self, indexes: [Size]) -> Integer {
-  capacities = indexes.flat_map(index => @jobs[index].uses.map((name, _) => @limits[name].capacity))
+pub fn Layout.denominator(self, jobs: [Job]) -> Integer {
+  capacities = jobs.flat_map(job => job.uses.map((name, _) => @limits[name].capacity))
   costs.denominator_for(capacities)
 }
 

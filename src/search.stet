@@ -1,10 +1,13 @@
-// Looks for small shifts that relieve the pileups. Each job in turn goes to the shift that adds the
-// least strain, with the others where they are, until none wants to move.
+// Looks for small shifts that cure early starts, and then for ones that relieve the pileups. Each
+// job in turn goes to the shift that adds the least strain, with the others where they are, and
+// then each group of linked jobs does, until none wants to move.
 import ./calendar { Calendar }
+import ./chains { Goal, Plan }
+import ./groups
 import ./jobs { Job, Workload }
 import ./layout { Layout }
-import ./links { Link }
-import ./proposal { Proposal, Shift, farthest_shift }
+import ./links
+import ./proposal { Proposal, farthest_shift }
 
 // By this many rounds there's little left to gain.
 const max_rounds = 20
@@ -12,8 +15,8 @@ const max_rounds = 20
 // This many take under 300 MB. More resources make the search slower, and no larger.
 const max_kept_usages = 64
 
-// A job that has somewhere to go. `choices` are its shifts, in order, and include 0.
-data Mover { index: Size, choices: List<Shift> }
+// The groups share this many tries, so a small file is searched more closely than a large one.
+const tries_per_round = 1000
 
 pub fn propose(workload: Workload, calendar: Calendar) -> Proposal {
   claim identical(result.before, workload) and result.calendar == calendar
@@ -23,45 +26,62 @@ pub fn propose(workload: Workload, calendar: Calendar) -> Proposal {
 }
 
 fn find_shifts(workload: Workload, calendar: Calendar, max_kept: Size) -> List<Int> {
-  var movers = List<Mover>()
-  for index, job in workload.jobs {
-    choices = choices_for(job, calendar)
-    if choices.size > 1 { movers.push(Mover { index, choices }) }
-  }
+  jobs = workload.jobs
+  all_links = links.links_by_job(jobs, jobs.map(reach_of), calendar)
+  choices =
+    List.filled_by(jobs.size, at => choices_for(jobs[at], not all_links[at].is_empty(), calendar))
+  can_move = choices.map(shifts => shifts.size > 1)
+  var movers = List.filled_by(jobs.size, at => Size(at)).filter(at => can_move[at])
 
   // The jobs with the least freedom go first, or others would take the only places they can reach.
-  movers.sort_by(mover => (mover.choices.size, -workload.jobs[mover.index].length))
+  movers.sort_by(at => (choices[at].size, -jobs[at].length))
 
-  var layout = Layout(workload, movers.map(mover => mover.index), calendar, max_kept)
-  all_links = links.links_by_job(workload.jobs, workload.jobs.map(reach_of), calendar)
-  var shifts = List.filled(workload.jobs.size, 0)
-  for _ in 0..max_rounds {
-    previous = copy shifts
-    for mover in movers {
-      job = workload.jobs[mover.index]
-      held = held_by_links(mover, all_links[mover.index], shifts)
-      shifts[mover.index] = move_to_best(edit layout, held, job, shifts[mover.index])
+  all_groups = groups.find(all_links, can_move)
+  layout = Layout(workload, movers, calendar, max_kept)
+  var plan = Plan { jobs, choices, links: all_links, shifts: List.filled(jobs.size, 0), layout }
+  for goal in Goal.all {
+    for _ in 0..max_rounds {
+      previous = copy plan.shifts
+      if goal is :relieve {
+        for mover in movers { plan.shifts[mover] = move_to_best(edit plan, mover) }
+      }
+
+      move_groups(edit plan, all_groups, goal)
+      if plan.shifts == previous { break }
     }
-
-    if shifts == previous { break }
   }
 
-  shifts
+  plan.shifts
+}
+
+fn move_groups(edit plan: Plan, all_groups: [List<Size>], goal: Goal) {
+  // For each job, a group of its own that can't be placed better. Nor can any part of that.
+  var perfect = Map<Size, Size>()
+  for at, group in all_groups {
+    if perfect.get(group[0]) is some(whole) and group.all(job => perfect.get(job) == whole) {
+      continue
+    }
+
+    if chains.move_together(edit plan, group, goal, tries_per_round.ceil_div(all_groups.size)) {
+      for job in group { perfect[job] = at }
+    }
+  }
 }
 
 // Returns the shifts that are allowed, can be written as a schedule and keep the number of runs. Of
-// those that give the same schedule, only the smallest is kept.
-fn choices_for(job: Job, calendar: Calendar) -> List<Shift> {
+// those that give the same schedule, only the smallest is kept, unless the job is linked to
+// another: then it matters which of its runs goes where.
+fn choices_for(job: Job, is_linked: Bool, calendar: Calendar) -> List<Int> {
   :movable(earlier, later) = job.allowance else return [0]
   reach = reach_of(job)
   starts = job.schedule.starts(calendar, -reach, calendar.length + reach)
-  var choices: List<Shift> = [0], seen = Set.of(["{job.schedule}"])
+  var choices: List<Int> = [0], seen = Set.of(["{job.schedule}"])
   for distance in 1..=reach {
     for shift in [distance, -distance] {
       if shift < -earlier or shift > later { continue }
       if runs_in_year(starts, shift, calendar) != runs_in_year(starts, 0, calendar) { continue }
       schedule = job.schedule.shifted(shift) else continue
-      if seen.add("{schedule}") { choices.push(shift) }
+      if is_linked or seen.add("{schedule}") { choices.push(shift) }
     }
   }
 
@@ -73,25 +93,21 @@ fn reach_of(job: Job) -> Size {
   min(max(earlier, later), farthest_shift)
 }
 
-// Keeps the choices that a job can take alone, and that add no minutes too early.
-fn held_by_links(mover: Mover, own_links: [Frozen<Link>], shifts: [Int]) -> Mover {
-  present = links.minutes_early(own_links, mover.index, shifts[mover.index], shifts)
-    else panic("the present shifts keep every link")
-  choices = mover.choices.filter(shift => {
-    links.minutes_early(own_links, mover.index, shift, shifts) is some(early) and early <= present
-  })
-
-  Mover { ..mover, choices }
-}
-
 fn runs_in_year(starts: [Int], shift: Int, calendar: Calendar) -> Int {
   starts.partition_point(start => start + shift < calendar.length)
     - starts.partition_point(start => start + shift < 0)
 }
 
-// Moves a job's load from its present shift to its best one, and returns that.
-fn move_to_best(edit layout: Layout, mover: Mover, job: Job, present: Int) -> Int {
-  choices = mover.choices
+// Moves one job's load from its present shift to its best one, and returns that. It adds no minutes
+// too early.
+fn move_to_best(edit plan: Plan, mover: Size) -> Int {
+  (job, present, present_early) = (plan.jobs[mover], plan.shifts[mover], plan.present_early(mover))
+  choices = plan.choices[mover].filter(shift => {
+    links.minutes_early(plan.links[mover], mover, shift, plan.shifts) is some(early)
+      and early <= present_early
+  })
+
+  edit layout = plan.layout
   spans = layout.spans(job, choices)
   is_content = present == 0 and not job.uses.any((name, _) => {
     layout.with_usage(name, usage => usage.is_overloaded_during(spans, 0))
@@ -99,14 +115,13 @@ fn move_to_best(edit layout: Layout, mover: Mover, job: Job, present: Int) -> In
 
   if is_content { return 0 }
 
-  denominator = layout.denominator([mover.index])
-  layout.lift(mover.index, spans, present)
-  costs = layout.costs(job, spans, choices, denominator)
+  layout.lift(mover, spans, present)
+  costs = layout.costs(job, spans, choices, layout.denominator([job]))
 
   // A tie goes to the smaller shift, which also brings a job back once the others have made room,
   // and then to the later one.
   best = costs.cheapest().map(at => choices[at]).min_by(shift => (shift.abs(), -shift))
     else panic("the present shift is under every ceiling")
-  layout.place(mover.index, job, spans, best)
+  layout.place(mover, job, spans, best)
   best
 }

@@ -1,0 +1,213 @@
+// Moves a group of linked jobs together, with all other jobs where they are.
+//
+// It lifts the whole group, and works back from the last job to the first, to estimate the best
+// that can follow from each shift of each. Then it places the jobs in order, each at the shift with
+// the best outlook. The estimates are never too high, and are exact for a plain chain. But they
+// take no account of the group's jobs meeting each other, so a job's true score is found as it's
+// placed.
+import big { Integer }
+import ./jobs { Job }
+import ./layout { Layout }
+import ./links { Link, minutes_early }
+import ./scores { Place, Score, best_replies }
+import ./usage { Span }
+
+// What the search has to work with, and where it has put each job.
+pub data Plan {
+  jobs: List<Job>,           // As they were first scheduled.
+  choices: List<List<Int>>,  // Each job's shifts, in order. They include 0.
+  links: List<List<Frozen<Link>>>,
+  shifts: List<Int>,
+  layout: Layout,
+}
+
+// To cure early starts, strain is ignored, though no peak may rise.
+pub type Goal = cure | relieve
+
+data Member {
+  job: Size,
+  spans: List<Span>,
+  outside: List<Frozen<Link>>,  // Its links to jobs that aren't in the group.
+  settled: List<Frozen<Link>>,  // Those, and its links to the members that are placed before it.
+}
+
+data Group { members: List<Member>, goal: Goal, denominator: Integer }
+
+// For a member's shift, the least that the later members add, and that with its own least score.
+data Outlook { shift: Int, later: Score, bound: Score }
+
+// Moves the jobs to better shifts if it finds any, and returns whether there can be none better.
+// It tries at most `max_tries` shifts of the first job.
+pub fn move_together(edit plan: Plan, jobs: [Size], goal: Goal, max_tries: Int) -> Bool {
+  if goal is :cure and jobs.all(job => plan.present_early(job) == 0) { return true }
+
+  group = Group(plan, jobs, goal)
+  var best_shifts = jobs.map(job => plan.shifts[job]), best = plan.lift_group(group)
+  outlooks = plan.outlooks(group, best)
+  var leads = copy outlooks[0]
+  leads.sort_with((a, b) => a.bound.beats(b.bound))
+  for lead in leads.first_items(max_tries) {
+    if not lead.bound.beats(best) { break }
+    best = plan.try_lead(group, lead, outlooks, best) else continue
+    best_shifts = jobs.map(job => plan.shifts[job])
+  }
+
+  for at, member in group.members { plan.place(member, best_shifts[at]) }
+  not leads.any(lead => lead.bound.beats(best))
+}
+
+// Returns the minutes too early on a job's links.
+pub fn Plan.present_early(self, job: Size) -> Int {
+  minutes_early(@links[job], job, @shifts[job], @shifts)
+    else panic("the present shifts keep every link")
+}
+
+fn Group.new(plan: Plan, jobs: [Size], goal: Goal) -> Group {
+  all = Set.of(jobs)
+  var members = List<Member>(), placed = Set<Size>()
+  for job in jobs {
+    outside = plan.links[job].filter(link => not all.has(link.other(job)))
+    settled = outside + plan.links[job].filter(link => placed.has(link.other(job)))
+    spans = plan.layout.spans(plan.jobs[job], plan.choices[job])
+    members.push(Member { job, spans, outside, settled })
+    placed.add(job)
+  }
+
+  Group { members, goal, denominator: plan.layout.denominator(jobs.map(job => plan.jobs[job])) }
+}
+
+fn Plan.lift(edit self, member: Member) {
+  @layout.lift(member.job, member.spans, @shifts[member.job])
+}
+
+fn Plan.place(edit self, member: Member, shift: Int) {
+  @layout.place(member.job, @jobs[member.job], member.spans, shift)
+  @shifts[member.job] = shift
+}
+
+// Returns the score that the group had.
+fn Plan.lift_group(edit self, group: Group) -> Score {
+  var total = Score {}
+  for _, member in reverse group.members {
+    @lift(member)
+    [place] = @places(group, member, member.settled, [@shifts[member.job]], none)
+      else panic("the present shifts keep every promise")
+    total = total.plus(place.score)
+  }
+
+  total
+}
+
+// Scores a lifted member at those of the shifts that keep these links and raise no peak. It leaves
+// out any that can't beat `to_beat`, whatever their strain.
+fn Plan.places(
+  self,
+  group: Group,
+  member: Member,
+  links: [Frozen<Link>],
+  shifts: [Int],
+  to_beat: Score?,
+) -> List<Place> {
+  allowed = shifts.filter_map(shift => {
+    early = try minutes_early(links, member.job, shift, @shifts)
+    score = Score { early, moved: shift.abs(), moved_earlier: max(-shift, 0) }
+    if to_beat is some(limit) and not score.beats(limit) { none } else { Place { shift, score } }
+  })
+
+  if allowed.is_empty() { return [] }
+  costs = @layout.costs(
+    @jobs[member.job],
+    member.spans,
+    allowed.map(place => place.shift),
+    group.denominator,
+  )
+  var places = List<Place>()
+  for at, place in allowed {
+    strain = costs.numerators[at] else continue
+    places.push(
+      if group.goal is :cure {
+        place
+      } else {
+        Place { ..place, score: Score { ..place.score, strain } }
+      }
+    )
+  }
+
+  places
+}
+
+// Returns each member's shifts that might be part of beating `to_beat`, in order.
+fn Plan.outlooks(self, group: Group, to_beat: Score) -> List<List<Outlook>> {
+  positions = Map.of_pairs(List.filled_by(group.members.size, at => (group.members[at].job, at)))
+  var all = List.filled_by(group.members.size, _ => List<Outlook>())
+  for at, member in reverse group.members {
+    places = @places(group, member, member.outside, @choices[member.job], to_beat)
+    shifts = places.map(place => place.shift)
+    var later: List<Score?> = places.map(_ => some(Score {}))
+    for link in @links[member.job] {
+      next = positions.get(link.other(member.job)) else continue
+      if next < at { continue }
+
+      // Where several members push one, only the last counts its score, so that it's counted once.
+      is_last = group.members[next].settled.all(
+        each => (positions.get(each.other(link.other(member.job))) else 0) <= at
+      )
+      answers = all[next].map(each => Place {
+        shift: each.shift,
+        score: if is_last { each.bound } else { Score {} },
+      })
+
+      for index, reply in best_replies(link, member.job, shifts, answers) {
+        later[index] = if later[index] is some(sum) and reply is some(more) {
+          sum.plus(more)
+        } else {
+          none
+        }
+      }
+    }
+
+    for index, place in places {
+      rest = later[index] else continue
+      bound = place.score.plus(rest)
+      if bound.beats(to_beat) {
+        all[at].push(Outlook { shift: place.shift, later: rest, bound })
+      }
+    }
+  }
+
+  all
+}
+
+// Finds shifts for the others, given the first member's, and returns their score if it beats
+// `to_beat`. It leaves the group lifted.
+fn Plan.try_lead(
+  edit self,
+  group: Group,
+  lead: Outlook,
+  outlooks: [List<Outlook>],
+  to_beat: Score,
+) -> Score? {
+  var total = Score {}, placed = 0
+  for at, member in group.members {
+    place = @best_place(group, member, if at == 0 { [copy lead] } else { outlooks[at] }) else break
+    total = total.plus(place.score)
+    if not total.beats(to_beat) { break }
+    @place(member, place.shift)
+    placed += 1
+  }
+
+  for member in group.members[..placed] { @lift(member) }
+  if placed == group.members.size { total } else { none }
+}
+
+// Returns the place whose true score is best, together with what may follow from it.
+fn Plan.best_place(self, group: Group, member: Member, outlooks: [Outlook]) -> Place? {
+  var best: (Place, Score)? = none
+  for place in @places(group, member, member.settled, outlooks.map(each => each.shift), none) {
+    outlook = outlooks[outlooks.partition_point(each => each.shift < place.shift)]
+    total = place.score.plus(outlook.later)
+    if best is none or best is some((_, least)) and total.beats(least) { best = (place, total) }
+  }
+
+  best.map(((place, _)) => place)
+}
