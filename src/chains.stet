@@ -6,6 +6,7 @@
 // take no account of the group's jobs meeting each other, so a job's true score is found as it's
 // placed.
 import big { Integer }
+import ./calendar { minutes_per_day }
 import ./jobs { Job }
 import ./layout { Layout }
 import ./links { Link, minutes_early }
@@ -26,6 +27,7 @@ pub type Goal = cure | relieve
 
 data Member {
   job: Size,
+  choices: List<Int>,
   spans: List<Span>,
   outside: List<Frozen<Link>>,  // Its links to jobs that aren't in the group.
   settled: List<Frozen<Link>>,  // Those, and its links to the members that are placed before it.
@@ -63,13 +65,18 @@ pub fn Plan.present_early(self, job: Size) -> Int {
 }
 
 fn Group.new(plan: Plan, jobs: [Size], goal: Goal) -> Group {
+  // If all of them run every day, a step of more than a day would mostly repeat a shorter one.
+  is_daily = jobs.all(job => plan.jobs[job].schedule.runs_every_day())
   all = Set.of(jobs)
   var members = List<Member>(), placed = Set<Size>()
   for job in jobs {
     outside = plan.links[job].filter(link => not all.has(link.other(job)))
     settled = outside + plan.links[job].filter(link => placed.has(link.other(job)))
-    spans = plan.layout.spans(plan.jobs[job], plan.choices[job])
-    members.push(Member { job, spans, outside, settled })
+    choices = plan.choices[job].filter(
+      shift => not is_daily or (shift - plan.shifts[job]).abs() <= minutes_per_day
+    )
+    spans = plan.layout.spans(plan.jobs[job], choices)
+    members.push(Member { job, choices, spans, outside, settled })
     placed.add(job)
   }
 
@@ -141,7 +148,7 @@ fn Plan.outlooks(self, group: Group, to_beat: Score) -> List<List<Outlook>> {
   positions = Map.of_pairs(List.filled_by(group.members.size, at => (group.members[at].job, at)))
   var all = List.filled_by(group.members.size, _ => List<Outlook>())
   for at, member in reverse group.members {
-    places = @places(group, member, member.outside, @choices[member.job], to_beat)
+    places = @places(group, member, member.outside, member.choices, to_beat)
     shifts = places.map(place => place.shift)
     var later: List<Score?> = places.map(_ => some(Score {}))
     for link in @links[member.job] {

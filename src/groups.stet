@@ -20,8 +20,11 @@ fn pushes(
   is_outward: fn(Size, Link) -> Bool,
 ) -> Graph {
   Graph.filled_by(links.size, (edit edges, job) => {
-    // The job with the least slack is visited last, which puts it first in the group.
-    for link in links[job].sorted_by(each => each.lags.least) {
+    // The job with the least slack, or that is earliest, is visited last, which puts it first in
+    // the group.
+    for link in links[job].sorted_by(
+      each => (each.lags.least, each.early_at_lag(0) else panic("a lag of 0 changes nothing"))
+    ) {
       other = link.other(job)
       if is_outward(job, link) and can_move[job] and can_move[other] { edges.add(other) }
     }

@@ -204,7 +204,7 @@ fn Schedule.ignores_days(self) -> Bool {
   if @takes_either_day() { any_date or any_weekday } else { any_date and any_weekday }
 }
 
-fn Schedule.runs_every_day(self) -> Bool { @months.is_full() and @ignores_days() }
+pub fn Schedule.runs_every_day(self) -> Bool { @months.is_full() and @ignores_days() }
 
 fn Schedule.shifted_by_days(self, shift: Int) -> Schedule? {
   // Unless runs are chosen by their date alone, one could leave the months that were chosen.

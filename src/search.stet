@@ -15,6 +15,9 @@ const max_rounds = 20
 // This many take under 300 MB. More resources make the search slower, and no larger.
 const max_kept_usages = 64
 
+// Groups are slower to move than single jobs, so they wait until those have settled, or this long.
+const rounds_per_group_move = 5
+
 // The groups share this many tries, so a small file is searched more closely than a large one.
 const tries_per_round = 1000
 
@@ -40,12 +43,13 @@ fn find_shifts(workload: Workload, calendar: Calendar, max_kept: Size) -> List<I
   layout = Layout(workload, movers, calendar, max_kept)
   var plan = Plan { jobs, choices, links: all_links, shifts: List.filled(jobs.size, 0), layout }
   for goal in Goal.all {
-    for _ in 0..max_rounds {
+    for round in 1..=max_rounds {
       previous = copy plan.shifts
       if goal is :relieve {
         for mover in movers { plan.shifts[mover] = move_to_best(edit plan, mover) }
       }
 
+      if plan.shifts != previous and round % rounds_per_group_move != 0 { continue }
       move_groups(edit plan, all_groups, goal)
       if plan.shifts == previous { break }
     }
