@@ -31,9 +31,10 @@ data Member {
   spans: List<Span>,
   outside: List<Frozen<Link>>,  // Its links to jobs that aren't in the group.
   settled: List<Frozen<Link>>,  // Those, and its links to the members that are placed before it.
+  last_pusher: Size?,           // The position of the last of those members.
 }
 
-data Group { members: List<Member>, goal: Goal, denominator: Integer }
+data Group { members: List<Member>, positions: Map<Size, Size>, goal: Goal, denominator: Integer }
 
 // For a member's shift, the least that the later members add, and that with its own least score.
 data Outlook { shift: Int, later: Score, bound: Score }
@@ -67,20 +68,26 @@ pub fn Plan.present_early(self, job: Size) -> Int {
 fn Group.new(plan: Plan, jobs: [Size], goal: Goal) -> Group {
   // If all of them run every day, a step of more than a day would mostly repeat a shorter one.
   is_daily = jobs.all(job => plan.jobs[job].schedule.runs_every_day())
-  all = Set.of(jobs)
-  var members = List<Member>(), placed = Set<Size>()
-  for job in jobs {
-    outside = plan.links[job].filter(link => not all.has(link.other(job)))
-    settled = outside + plan.links[job].filter(link => placed.has(link.other(job)))
+  positions = Map.of_pairs(List.filled_by(jobs.size, at => (jobs[at], Size(at))))
+  var members = List<Member>()
+  for at, job in jobs {
+    outside = plan.links[job].filter(link => not positions.has(link.other(job)))
+    inward =
+      plan.links[job].filter(link => positions.get(link.other(job)) is some(other) and other < at)
+    last_pusher = inward.map(link => positions[link.other(job)]).max()
     choices = plan.choices[job].filter(
       shift => not is_daily or (shift - plan.shifts[job]).abs() <= minutes_per_day
     )
     spans = plan.layout.spans(plan.jobs[job], choices)
-    members.push(Member { job, choices, spans, outside, settled })
-    placed.add(job)
+    members.push(Member { job, choices, spans, outside, settled: outside + inward, last_pusher })
   }
 
-  Group { members, goal, denominator: plan.layout.denominator(jobs.map(job => plan.jobs[job])) }
+  Group {
+    members,
+    positions,
+    goal,
+    denominator: plan.layout.denominator(jobs.map(job => plan.jobs[job])),
+  }
 }
 
 fn Plan.lift(edit self, member: Member) {
@@ -131,13 +138,9 @@ fn Plan.places(
   var places = List<Place>()
   for at, place in allowed {
     strain = costs.numerators[at] else continue
-    places.push(
-      if group.goal is :cure {
-        place
-      } else {
-        Place { ..place, score: Score { ..place.score, strain } }
-      }
-    )
+    var scored = copy place
+    if group.goal is :relieve { scored.score.strain = strain }
+    places.push(scored)
   }
 
   places
@@ -145,44 +148,43 @@ fn Plan.places(
 
 // Returns each member's shifts that might be part of beating `to_beat`, in order.
 fn Plan.outlooks(self, group: Group, to_beat: Score) -> List<List<Outlook>> {
-  positions = Map.of_pairs(List.filled_by(group.members.size, at => (group.members[at].job, at)))
   var all = List.filled_by(group.members.size, _ => List<Outlook>())
   for at, member in reverse group.members {
-    places = @places(group, member, member.outside, member.choices, to_beat)
-    shifts = places.map(place => place.shift)
-    var later: List<Score?> = places.map(_ => some(Score {}))
+    var outlooks = @places(group, member, member.outside, member.choices, to_beat).map(place => {
+      Outlook { shift: place.shift, later: Score {}, bound: place.score }
+    })
+
     for link in @links[member.job] {
-      next = positions.get(link.other(member.job)) else continue
+      next = group.positions.get(link.other(member.job)) else continue
       if next < at { continue }
 
       // Where several members push one, only the last counts its score, so that it's counted once.
-      is_last = group.members[next].settled.all(
-        each => (positions.get(each.other(link.other(member.job))) else 0) <= at
-      )
-      answers = all[next].map(each => Place {
+      is_last = group.members[next].last_pusher == at
+      places = all[next].map(each => Place {
         shift: each.shift,
         score: if is_last { each.bound } else { Score {} },
       })
 
-      for index, reply in best_replies(link, member.job, shifts, answers) {
-        later[index] = if later[index] is some(sum) and reply is some(more) {
-          sum.plus(more)
-        } else {
-          none
-        }
-      }
+      outlooks = with_replies(outlooks, link, member.job, places)
     }
 
-    for index, place in places {
-      rest = later[index] else continue
-      bound = place.score.plus(rest)
-      if bound.beats(to_beat) {
-        all[at].push(Outlook { shift: place.shift, later: rest, bound })
-      }
-    }
+    outlooks.retain(each => each.bound.beats(to_beat))
+    all[at] = outlooks
   }
 
   all
+}
+
+// Adds the best reply over a link to each outlook, and drops those that have none.
+fn with_replies(outlooks: [Outlook], link: Link, job: Size, places: [Place]) -> List<Outlook> {
+  var kept = List<Outlook>()
+  for at, best in best_replies(link, job, outlooks.map(each => each.shift), places) {
+    reply = best else continue
+    Outlook { shift, later, bound } = outlooks[at]
+    kept.push(Outlook { shift, later: later.plus(reply), bound: bound.plus(reply) })
+  }
+
+  kept
 }
 
 // Finds shifts for the others, given the first member's, and returns their score if it beats
