@@ -7,20 +7,10 @@
 // placed.
 import big { Integer }
 import ./calendar { minutes_per_day }
-import ./jobs { Job }
-import ./layout { Layout }
 import ./links { Link, minutes_early }
+import ./plans { Plan }
 import ./scores { Place, Score, best_replies }
 import ./usage { Span }
-
-// What the search has to work with, and where it has put each job.
-pub data Plan {
-  jobs: List<Job>,           // As they were first scheduled.
-  choices: List<List<Int>>,  // Each job's shifts, in order. They include 0.
-  links: List<List<Frozen<Link>>>,
-  shifts: List<Int>,
-  layout: Layout,
-}
 
 // To cure early starts, strain is ignored, though no peak may rise.
 pub type Goal = cure | relieve
@@ -40,29 +30,25 @@ data Group { members: List<Member>, positions: Map<Size, Size>, goal: Goal, deno
 data Outlook { shift: Int, later: Score, bound: Score }
 
 // Moves the jobs to better shifts if it finds any, and returns whether there can be none better.
-// It tries at most `max_tries` shifts of the first job.
-pub fn move_together(edit plan: Plan, jobs: [Size], goal: Goal, max_tries: Int) -> Bool {
+// It tries one shift of the first job, and more while the `effort` lasts.
+pub fn move_together(edit plan: Plan, jobs: [Size], goal: Goal, effort: Int) -> Bool {
   if goal is :cure and jobs.all(job => plan.present_early(job) == 0) { return true }
 
   group = Group(plan, jobs, goal)
-  var best_shifts = jobs.map(job => plan.shifts[job]), best = plan.lift_group(group)
-  outlooks = plan.outlooks(group, best)
+  var best_shifts = jobs.map(job => plan.shifts[job]), best = lift_group(edit plan, group)
+  outlooks = find_outlooks(plan, group, best)
   var leads = copy outlooks[0]
   leads.sort_with((a, b) => a.bound.beats(b.bound))
-  for lead in leads.first_items(max_tries) {
+  per_try =
+    group.members.sum(each => each.spans.size + each.choices.size + plan.jobs[each.job].length)
+  for lead in leads.first_items(1 + effort / per_try) {
     if not lead.bound.beats(best) { break }
-    best = plan.try_lead(group, lead, outlooks, best) else continue
+    best = try_lead(edit plan, group, lead, outlooks, best) else continue
     best_shifts = jobs.map(job => plan.shifts[job])
   }
 
-  for at, member in group.members { plan.place(member, best_shifts[at]) }
+  for at, member in group.members { plan.place(member.job, member.spans, best_shifts[at]) }
   not leads.any(lead => lead.bound.beats(best))
-}
-
-// Returns the minutes too early on a job's links.
-pub fn Plan.present_early(self, job: Size) -> Int {
-  minutes_early(@links[job], job, @shifts[job], @shifts)
-    else panic("the present shifts keep every link")
 }
 
 fn Group.new(plan: Plan, jobs: [Size], goal: Goal) -> Group {
@@ -75,10 +61,10 @@ fn Group.new(plan: Plan, jobs: [Size], goal: Goal) -> Group {
     inward =
       plan.links[job].filter(link => positions.get(link.other(job)) is some(other) and other < at)
     last_pusher = inward.map(link => positions[link.other(job)]).max()
-    choices = plan.choices[job].filter(
+    choices = plan.choices[job].all.filter(
       shift => not is_daily or (shift - plan.shifts[job]).abs() <= minutes_per_day
     )
-    spans = plan.layout.spans(plan.jobs[job], choices)
+    spans = plan.spans(job)
     members.push(Member { job, choices, spans, outside, settled: outside + inward, last_pusher })
   }
 
@@ -90,21 +76,12 @@ fn Group.new(plan: Plan, jobs: [Size], goal: Goal) -> Group {
   }
 }
 
-fn Plan.lift(edit self, member: Member) {
-  @layout.lift(member.job, member.spans, @shifts[member.job])
-}
-
-fn Plan.place(edit self, member: Member, shift: Int) {
-  @layout.place(member.job, @jobs[member.job], member.spans, shift)
-  @shifts[member.job] = shift
-}
-
 // Returns the score that the group had.
-fn Plan.lift_group(edit self, group: Group) -> Score {
+fn lift_group(edit plan: Plan, group: Group) -> Score {
   var total = Score {}
   for _, member in reverse group.members {
-    @lift(member)
-    [place] = @places(group, member, member.settled, [@shifts[member.job]], none)
+    plan.lift(member.job, member.spans)
+    [place] = places_for(plan, group, member, member.settled, [plan.shifts[member.job]], none)
       else panic("the present shifts keep every promise")
     total = total.plus(place.score)
   }
@@ -114,8 +91,8 @@ fn Plan.lift_group(edit self, group: Group) -> Score {
 
 // Scores a lifted member at those of the shifts that keep these links and raise no peak. It leaves
 // out any that can't beat `to_beat`, whatever their strain.
-fn Plan.places(
-  self,
+fn places_for(
+  plan: Plan,
   group: Group,
   member: Member,
   links: [Frozen<Link>],
@@ -123,18 +100,13 @@ fn Plan.places(
   to_beat: Score?,
 ) -> List<Place> {
   allowed = shifts.filter_map(shift => {
-    early = try minutes_early(links, member.job, shift, @shifts)
+    early = try minutes_early(links, member.job, shift, plan.shifts)
     score = Score { early, moved: shift.abs(), moved_earlier: max(-shift, 0) }
     if to_beat is some(limit) and not score.beats(limit) { none } else { Place { shift, score } }
   })
 
   if allowed.is_empty() { return [] }
-  costs = @layout.costs(
-    @jobs[member.job],
-    member.spans,
-    allowed.map(place => place.shift),
-    group.denominator,
-  )
+  costs = plan.costs(member.job, member.spans, allowed.map(place => place.shift), group.denominator)
   var places = List<Place>()
   for at, place in allowed {
     strain = costs.numerators[at] else continue
@@ -147,14 +119,15 @@ fn Plan.places(
 }
 
 // Returns each member's shifts that might be part of beating `to_beat`, in order.
-fn Plan.outlooks(self, group: Group, to_beat: Score) -> List<List<Outlook>> {
+fn find_outlooks(plan: Plan, group: Group, to_beat: Score) -> List<List<Outlook>> {
   var all = List.filled_by(group.members.size, _ => List<Outlook>())
   for at, member in reverse group.members {
-    var outlooks = @places(group, member, member.outside, member.choices, to_beat).map(place => {
-      Outlook { shift: place.shift, later: Score {}, bound: place.score }
-    })
+    var outlooks = places_for(plan, group, member, member.outside, member.choices, to_beat)
+      .map(place => {
+        Outlook { shift: place.shift, later: Score {}, bound: place.score }
+      })
 
-    for link in @links[member.job] {
+    for link in plan.links[member.job] {
       next = group.positions.get(link.other(member.job)) else continue
       if next < at { continue }
 
@@ -189,8 +162,8 @@ fn with_replies(outlooks: [Outlook], link: Link, job: Size, places: [Place]) -> 
 
 // Finds shifts for the others, given the first member's, and returns their score if it beats
 // `to_beat`. It leaves the group lifted.
-fn Plan.try_lead(
-  edit self,
+fn try_lead(
+  edit plan: Plan,
   group: Group,
   lead: Outlook,
   outlooks: [List<Outlook>],
@@ -198,21 +171,29 @@ fn Plan.try_lead(
 ) -> Score? {
   var total = Score {}, placed = 0
   for at, member in group.members {
-    place = @best_place(group, member, if at == 0 { [copy lead] } else { outlooks[at] }) else break
+    place =
+      best_place(plan, group, member, if at == 0 { [copy lead] } else { outlooks[at] }) else break
     total = total.plus(place.score)
     if not total.beats(to_beat) { break }
-    @place(member, place.shift)
+    plan.place(member.job, member.spans, place.shift)
     placed += 1
   }
 
-  for member in group.members[..placed] { @lift(member) }
+  for member in group.members[..placed] { plan.lift(member.job, member.spans) }
   if placed == group.members.size { total } else { none }
 }
 
 // Returns the place whose true score is best, together with what may follow from it.
-fn Plan.best_place(self, group: Group, member: Member, outlooks: [Outlook]) -> Place? {
+fn best_place(plan: Plan, group: Group, member: Member, outlooks: [Outlook]) -> Place? {
   var best: (Place, Score)? = none
-  for place in @places(group, member, member.settled, outlooks.map(each => each.shift), none) {
+  for place in places_for(
+    plan,
+    group,
+    member,
+    member.settled,
+    outlooks.map(each => each.shift),
+    none,
+  ) {
     outlook = outlooks[outlooks.partition_point(each => each.shift < place.shift)]
     total = place.score.plus(outlook.later)
     if best is none or best is some((_, least)) and total.beats(least) { best = (place, total) }

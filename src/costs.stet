@@ -35,6 +35,11 @@ pub fn Costs.add(edit self, strains: [i128?], capacity: Int) {
   }
 }
 
+// Returns the costs at these positions.
+pub fn Costs.picked(self, positions: [Int]) -> Costs {
+  Costs { numerators: positions.map(at => @numerators[at]), denominator: @denominator }
+}
+
 // Returns the positions of the shifts that cost the least, of those that raise no peak.
 pub fn Costs.cheapest(self) -> List<Size> {
   var positions = List<Size>(), least: Integer? = none

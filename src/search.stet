@@ -2,11 +2,12 @@
 // job in turn goes to the shift that adds the least strain, with the others where they are, and
 // then each group of linked jobs does, until none wants to move.
 import ./calendar { Calendar }
-import ./chains { Goal, Plan }
+import ./chains { Goal }
 import ./groups
 import ./jobs { Job, Workload }
 import ./layout { Layout }
 import ./links
+import ./plans { Choices, Plan }
 import ./proposal { Proposal, farthest_shift }
 
 // By this many rounds there's little left to gain.
@@ -18,8 +19,9 @@ const max_kept_usages = 64
 // Groups are slower to move than single jobs, so they wait until those have settled, or this long.
 const rounds_per_group_move = 5
 
-// The groups share this many tries, so a small file is searched more closely than a large one.
-const tries_per_round = 1000
+// The groups share this effort, so a small file is searched more closely than a large one. It's
+// enough for about 600 tries with five daily jobs that may move two hours.
+const effort_per_round = 2_000_000
 
 pub fn propose(workload: Workload, calendar: Calendar) -> Proposal {
   claim identical(result.before, workload) and result.calendar == calendar
@@ -33,11 +35,11 @@ fn find_shifts(workload: Workload, calendar: Calendar, max_kept: Size) -> List<I
   all_links = links.links_by_job(jobs, jobs.map(reach_of), calendar)
   choices =
     List.filled_by(jobs.size, at => choices_for(jobs[at], not all_links[at].is_empty(), calendar))
-  can_move = choices.map(shifts => shifts.size > 1)
+  can_move = choices.map(each => each.all.size > 1)
   var movers = List.filled_by(jobs.size, at => Size(at)).filter(at => can_move[at])
 
   // The jobs with the least freedom go first, or others would take the only places they can reach.
-  movers.sort_by(at => (choices[at].size, -jobs[at].length))
+  movers.sort_by(at => (choices[at].distinct.size, -jobs[at].length))
 
   all_groups = groups.find(all_links, can_move)
   layout = Layout(workload, movers, calendar, max_kept)
@@ -46,7 +48,7 @@ fn find_shifts(workload: Workload, calendar: Calendar, max_kept: Size) -> List<I
     for round in 1..=max_rounds {
       previous = copy plan.shifts
       if goal is :relieve {
-        for mover in movers { plan.shifts[mover] = move_to_best(edit plan, mover) }
+        for mover in movers { move_to_best(edit plan, mover) }
       }
 
       if plan.shifts != previous and round % rounds_per_group_move != 0 { continue }
@@ -66,7 +68,7 @@ fn move_groups(edit plan: Plan, all_groups: [List<Size>], goal: Goal) {
       continue
     }
 
-    if chains.move_together(edit plan, group, goal, tries_per_round.ceil_div(all_groups.size)) {
+    if chains.move_together(edit plan, group, goal, effort_per_round.ceil_div(all_groups.size)) {
       for job in group { perfect[job] = at }
     }
   }
@@ -75,21 +77,25 @@ fn move_groups(edit plan: Plan, all_groups: [List<Size>], goal: Goal) {
 // Returns the shifts that are allowed, can be written as a schedule and keep the number of runs. Of
 // those that give the same schedule, only the smallest is kept, unless the job is linked to
 // another: then it matters which of its runs goes where.
-fn choices_for(job: Job, is_linked: Bool, calendar: Calendar) -> List<Int> {
-  :movable(earlier, later) = job.allowance else return [0]
+fn choices_for(job: Job, is_linked: Bool, calendar: Calendar) -> Choices {
+  :movable(earlier, later) = job.allowance
+    else return Choices { all: [0], distinct: [0], smallest: [0], reach: 0 }
   reach = reach_of(job)
   starts = job.schedule.starts(calendar, -reach, calendar.length + reach)
-  var choices: List<Int> = [0], seen = Set.of(["{job.schedule}"])
+  var all: List<Int> = [0], seen = Map.of_pairs([("{job.schedule}", 0)])
+  var smallest = List.filled(2 * reach + 1, i16(0))
   for distance in 1..=reach {
     for shift in [distance, -distance] {
       if shift < -earlier or shift > later { continue }
       if runs_in_year(starts, shift, calendar) != runs_in_year(starts, 0, calendar) { continue }
       schedule = job.schedule.shifted(shift) else continue
-      if is_linked or seen.add("{schedule}") { choices.push(shift) }
+      first = seen.get_or_insert("{schedule}", shift)
+      smallest[reach + shift] = i16(first)
+      if is_linked or first == shift { all.push(shift) }
     }
   }
 
-  choices.sorted()
+  Choices { all: all.sorted(), distinct: seen.values().sorted(), smallest, reach }
 }
 
 fn reach_of(job: Job) -> Size {
@@ -102,30 +108,27 @@ fn runs_in_year(starts: [Int], shift: Int, calendar: Calendar) -> Int {
     - starts.partition_point(start => start + shift < 0)
 }
 
-// Moves one job's load from its present shift to its best one, and returns that. It adds no minutes
-// too early.
-fn move_to_best(edit plan: Plan, mover: Size) -> Int {
+// Moves one job from its present shift to its best one that adds no minutes too early.
+fn move_to_best(edit plan: Plan, mover: Size) {
   (job, present, present_early) = (plan.jobs[mover], plan.shifts[mover], plan.present_early(mover))
-  choices = plan.choices[mover].filter(shift => {
+  choices = plan.choices[mover].all.filter(shift => {
     links.minutes_early(plan.links[mover], mover, shift, plan.shifts) is some(early)
       and early <= present_early
   })
 
-  edit layout = plan.layout
-  spans = layout.spans(job, choices)
+  spans = plan.spans(mover)
   is_content = present == 0 and not job.uses.any((name, _) => {
-    layout.with_usage(name, usage => usage.is_overloaded_during(spans, 0))
+    plan.layout.with_usage(name, usage => usage.is_overloaded_during(spans, 0))
   })
 
-  if is_content { return 0 }
+  if is_content { return }
 
-  layout.lift(mover, spans, present)
-  costs = layout.costs(job, spans, choices, layout.denominator([job]))
+  plan.lift(mover, spans)
+  costs = plan.costs(mover, spans, choices, plan.layout.denominator([job]))
 
   // A tie goes to the smaller shift, which also brings a job back once the others have made room,
   // and then to the later one.
   best = costs.cheapest().map(at => choices[at]).min_by(shift => (shift.abs(), -shift))
     else panic("the present shift is under every ceiling")
-  layout.place(mover, job, spans, best)
-  best
+  plan.place(mover, spans, best)
 }

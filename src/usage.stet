@@ -105,7 +105,14 @@ data Repeat { span: Span, times: Int }
 const repeats_to_compare = 8
 
 // Most days are like one shortly before, so a job's year folds into the spans of a few days.
-fn Usage.repeats(self, spans: [Span], earliest: Int, latest: Int) -> List<Repeat> {
+fn Usage.repeats(self, spans: [Span], shifts: [Int]) -> List<Repeat> {
+  // For brief runs and a few shifts that are far apart, comparing would take longer than counting.
+  (earliest, latest) = (shifts[0], shifts[shifts.size - 1])
+  minutes = spans.sum(span => span.to - span.from)
+  if (latest - earliest) * spans.size > 2 * shifts.size * minutes {
+    return spans.map(span => Repeat { span, times: 1 })
+  }
+
   var by_time_of_day = List.filled_by(minutes_per_day, _ => List<Repeat>())
   for span in spans {
     edit repeats = by_time_of_day[span.from.floor_mod(minutes_per_day)]
@@ -121,26 +128,32 @@ fn Usage.repeats(self, spans: [Span], earliest: Int, latest: Int) -> List<Repeat
   by_time_of_day.join([])
 }
 
-// Whether two spans, in order, stay in the year and meet the same loads at all of these shifts.
+// Whether two spans, in order, meet the same loads at all of these shifts. They also have to stay
+// within the year or within one margin, since those are counted apart.
 fn Usage.are_alike(self, a: Span, b: Span, earliest: Int, latest: Int) -> Bool {
   (from, to) = (@margin + earliest, @margin + latest)
+  borders = [0, @margin, @margin + @year_length, @loads.size]
   a.runs == b.runs
-    and a.from + earliest >= 0
-    and b.to + latest <= @year_length
+    and any at in 0..3 {
+      borders[at] <= a.from + from and b.to + to <= borders[at + 1]
+    }
     and @loads[a.from + from..a.to + to] == @loads[b.from + from..b.to + to]
 }
 
 // `shifts` has to be in order.
 fn Usage.harms(self, spans: [Span], shifts: [Int], amount: Int) -> List<Harm> {
   if shifts.is_empty() { return [] }
-  repeats = @repeats(spans, shifts[0], shifts[shifts.size - 1])
+  repeats = @repeats(spans, shifts)
+  minutes = repeats.sum(each => each.span.to - each.span.from)
   var harms = List<Harm>(), harm = Harm {}
   for at, shift in shifts {
-    if at > 0 and shifts[at - 1] == shift - 1 {
-      // One minute later, each span has only lost its first minute and gained a last one.
-      for Repeat { span, times } in repeats {
-        @count(edit harm, span.from + shift - 1, span.runs * amount, -times)
-        @count(edit harm, span.to + shift - 1, span.runs * amount, times)
+    if at > 0 and (shift - shifts[at - 1] - 1) * 2 * repeats.size < minutes {
+      // With each minute later, a span only loses its first minute and gains a last one.
+      for step in shifts[at - 1]..shift {
+        for Repeat { span, times } in repeats {
+          @count(edit harm, span.from + step, span.runs * amount, -times)
+          @count(edit harm, span.to + step, span.runs * amount, times)
+        }
       }
     } else {
       harm = Harm {}

@@ -59,7 +59,7 @@ test "costs and loads are what adding each run a minute at a time gives" (
   }
 }
 
-// The year has 12 days, which are all alike but for one minute near a midnight.
+// The year has 6 days and each margin 3, which are all alike but for one minute near a midnight.
 test "folding the days that are alike changes no cost" (
   day: [Small; 5],
   odd_day: Small,
@@ -70,12 +70,12 @@ test "folding the days that are alike changes no cost" (
   length: Small,
   capacity: Small,
 ) {
-  var loads = List.filled_by(12 * 1440 + 4, at => Int(day[at % 5]))
-  loads[odd_day * 1440 + odd_minute] += odd_load
-  usage = Usage(Limits(capacity, loads, 2), loads, 2)
+  var loads = List.filled_by(12 * 1440, at => Int(day[at % 5]))
+  loads[2 * odd_day * 1440 + odd_minute] += odd_load
+  usage = Usage(Limits(capacity, loads, 3 * 1440), loads, 3 * 1440)
   times = rising(starts.map(start => Offset(start)))
   all_starts =
-    List.filled_by(14, at => times.map(time => at * 1440 + time - 3)).flat_map(each => each)
+    List.filled_by(14, at => times.map(time => (at - 4) * 1440 + time - 3)).flat_map(each => each)
   (spans, shifts) =
     (spans_of(all_starts, length), rising(offsets.map(offset => Offset(offset - 2))))
   alone = spans.map(span => usage.harms([span], shifts, 1))
