@@ -6,7 +6,7 @@ import ./calendar { Calendar }
 import ./costs { Costs }
 import ./jobs { Job, Workload }
 import ./load
-import ./proposal { farthest_shift }
+import ./proposal { Shift, farthest_shift }
 import ./usage { Limits, Span, Usage, spans_of }
 
 pub type Layout {
@@ -55,9 +55,9 @@ pub fn Layout.with_usage<R: Owned>(self, resource: Str, look: fn(Usage) -> R) ->
   if @kept.get(resource) is some(usage) { look(usage) } else { look(@work_out(resource)) }
 }
 
-// Returns the runs that some of a job's `choices`, in order, would put in the year or its margins.
-pub fn Layout.spans(self, job: Job, choices: [Int]) -> List<Span> {
-  (earliest, latest) = (choices[0], choices[choices.size - 1])
+// Returns the runs that some shift from `earliest` to `latest` would put in the year or its
+// margins.
+pub fn Layout.spans(self, job: Job, earliest: Shift, latest: Shift) -> List<Span> {
   (from, to) = (1 - job.length - farthest_shift, @calendar.length + farthest_shift)
   spans_of(job.schedule.starts(@calendar, from - latest, to - earliest), job.length)
 }

@@ -4,7 +4,7 @@
 import ./calendar { Calendar }
 import ./jobs { Job }
 import ./order
-import ./proposal { farthest_shift }
+import ./proposal { Reach, farthest_shift }
 
 const largest_lag = 2 * farthest_shift
 
@@ -25,8 +25,7 @@ pub type Link {
   year_length: Int,
 }
 
-// `reach` is the furthest that the job may move.
-pub fn Link.new(jobs: [Job], job: Size, leader: Size, reach: Size, calendar: Calendar) -> Link {
+pub fn Link.new(jobs: [Job], job: Size, leader: Size, reach: Reach, calendar: Calendar) -> Link {
   var lags = Lags {}, shortfalls = List<Int>(), edge_runs = List<Run>()
   for run in runs_of(jobs[job], jobs[leader], reach, calendar) {
     if run.start < reach or run.start >= calendar.length - reach { edge_runs.push(run) }
@@ -39,7 +38,7 @@ pub fn Link.new(jobs: [Job], job: Size, leader: Size, reach: Size, calendar: Cal
   Link { job, leader, lags, early_by_lag, edge_runs, year_length: calendar.length }
 }
 
-fn runs_of(job: Job, leader: Job, reach: Size, calendar: Calendar) -> List<Run> {
+fn runs_of(job: Job, leader: Job, reach: Reach, calendar: Calendar) -> List<Run> {
   // No lag lets a run meet one of the leader's that is outside this range.
   wait = order.wait(job, leader)
   (from, to) = (-reach - largest_lag - wait, calendar.length + reach + largest_lag)
@@ -87,7 +86,7 @@ pub fn Link.minutes_early(self, shift: Int, leader_shift: Int) -> Int? {
 }
 
 // Returns each job's links, both to its leaders and to the jobs that come after it.
-pub fn links_by_job(jobs: [Job], reaches: [Size], calendar: Calendar) -> List<List<Frozen<Link>>> {
+pub fn links_by_job(jobs: [Job], reaches: [Reach], calendar: Calendar) -> List<List<Frozen<Link>>> {
   var links = List.filled_by(jobs.size, _ => List<Frozen<Link>>())
   for at, job in jobs {
     for leader in job.leaders {

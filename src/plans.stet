@@ -4,6 +4,7 @@ import ./costs { Costs }
 import ./jobs { Job }
 import ./layout { Layout }
 import ./links { Link, minutes_early }
+import ./proposal { Reach }
 import ./usage { Span }
 
 // A job's shifts. Several may give the same schedule, and then only links can tell them apart. So
@@ -13,7 +14,7 @@ pub data Choices {
   distinct: List<Int>,  // The smallest for each schedule, in order.
   // For each shift from `-reach` to `reach`, the one of those with its schedule.
   smallest: List<i16>,
-  reach: Size,
+  reach: Reach,
 }
 
 fn Choices.for_loads(self, shift: Int) -> Int { @smallest[@reach + shift] }
@@ -33,7 +34,8 @@ pub fn Plan.present_early(self, job: Size) -> Int {
 }
 
 pub fn Plan.spans(self, job: Size) -> List<Span> {
-  @layout.spans(@jobs[job], @choices[job].distinct)
+  distinct = @choices[job].distinct
+  @layout.spans(@jobs[job], distinct[0], distinct[distinct.size - 1])
 }
 
 pub fn Plan.lift(edit self, job: Size, spans: [Span]) {

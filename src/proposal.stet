@@ -4,12 +4,15 @@
 import ./calendar { Calendar, minutes_per_day }
 import ./jobs { Job, Resource, Workload }
 import ./load { Margin, load_at }
-import ./order { Move }
+import ./order { is_order_kept, keeps_order }
 
 // Shifts are meant to be small, so none goes beyond this, whatever the allowance.
 pub const farthest_shift = 7 * minutes_per_day
 
 pub type Shift = Int where -farthest_shift <= it <= farthest_shift
+
+// How far a job may move, in the direction that lets it go further.
+pub type Reach = Int where 0 <= it <= farthest_shift
 
 pub type Proposal {
   pub readonly calendar: Calendar,
@@ -29,6 +32,8 @@ pub type Proposal {
   claim every resource in @before.resources {
     peak_is_no_higher(@before.jobs, @after.jobs, resource.name, @calendar, farthest_shift)
   }
+  // Each run follows the same run of each of its job's leaders, and is no more too early for it.
+  claim is_order_kept(@before.jobs, @after.jobs, @shifts, @calendar)
 
 spec fn is_fair_move(before: Job, after: Job, shift: Int, calendar: Calendar) -> Bool {
   // Only the schedule changes.
@@ -79,14 +84,7 @@ pub fn Proposal.checked(before: Workload, shifts: [Int], calendar: Calendar) -> 
     if raises_peak(before.jobs, jobs, resource.name, calendar, farthest_shift) { return none }
   }
 
-  for at, job in before.jobs {
-    move = Move { before: job, after: jobs[at], shift: shifts[at] }
-    for leader in job.leaders {
-      leader_move = Move { before: before.jobs[leader], after: jobs[leader], shift: shifts[leader] }
-      if not order.keeps_order(move, leader_move, calendar) { return none }
-    }
-  }
-
+  if not keeps_order(before.jobs, jobs, shifts, calendar) { return none }
   Proposal { calendar, before, after: Workload { resources: before.resources, jobs }, shifts }
 }
 

@@ -8,7 +8,7 @@ import ./jobs { Job, Workload }
 import ./layout { Layout }
 import ./links
 import ./plans { Choices, Plan }
-import ./proposal { Proposal, farthest_shift }
+import ./proposal { Proposal, Reach, farthest_shift }
 
 // By this many rounds there's little left to gain.
 const max_rounds = 20
@@ -98,7 +98,7 @@ fn choices_for(job: Job, is_linked: Bool, calendar: Calendar) -> Choices {
   Choices { all: all.sorted(), distinct: seen.values().sorted(), smallest, reach }
 }
 
-fn reach_of(job: Job) -> Size {
+fn reach_of(job: Job) -> Reach {
   :movable(earlier, later) = job.allowance else return 0
   min(max(earlier, later), farthest_shift)
 }
