@@ -33,3 +33,28 @@ for year in 1 9999; do
   expect_line '^  large .* 8959680000000000 -> 8959680000000000 '
   expect_line '^  endless +366d +1m +525600 '
 done
+
+# 1,000 jobs at midnight, in chains of five, with 20 chains to a resource. Each chain has to spread
+# out, and then to move as one until the 100 jobs are two at a time.
+awk 'BEGIN {
+  for (r = 0; r < 10; r++) print "resource r" r, 2
+  for (j = 0; j < 1000; j++) {
+    after = j % 5 ? "after=j" (j - 1) : ""
+    print "job j" j, "0 0 * * * takes=5m move=+245m uses=r" int(j / 5) % 10, after
+  }
+}' > chains
+timeout 60 "$PROGRAM" chains --year 2028 > out
+expect_line '^Worst remaining pileups: none$'
+[ "$(grep -c ' 5m -> 0m  366 -> 0$' out)" = 800 ]
+
+cat > extreme_chain <<'END'
+resource small 1
+job yearly  0 0 1 1 *          takes=366d uses=small move=400d
+job endless * * * * *          takes=366d uses=small move=7d after=yearly gap=1d
+job often   */2 * * * mon-fri  takes=1m   uses=small move=7d after=endless,yearly gap=1d
+job leap    0 0 29 2 *         takes=366d uses=small move=7d after=often
+END
+for year in 1 9999; do
+  "$PROGRAM" extreme_chain --year "$year" > out
+  expect_line '^  endless +yearly +367d -> 367d +525600 -> 525600$'
+done
