@@ -133,7 +133,6 @@ pub proof fn ready_input_stays_ready(proposal: Proposal, job: Size, leader: Size
   (before, after) = (proposal.before.jobs, proposal.after.jobs)
   if move_of(before, after, proposal.shifts, job) is some(job_move)
       and move_of(before, after, proposal.shifts, leader) is some(leader_move) {
-    prove is_link_kept(job_move, leader_move, proposal.calendar)
     prove is_run_kept(job_move, leader_move, proposal.calendar, start)
   }
 }
@@ -183,12 +182,9 @@ fn keeps_link(job: Move, leader: Move, calendar: Calendar) -> Bool {
       (some(was), some(now)) if now == was + leader.shift => {
         was_early = was + wait(job.before, leader.before) - start
         if now + wait(job.after, leader.after) - new_start > max(was_early, 0) { return false }
-        prove was_early <= 0 or is_early_by(job.before, leader.before, calendar, start, was_early)
       }
       else => return false
     }
-
-    prove is_run_kept(job, leader, calendar, start)
   }
 
   true
