@@ -49,6 +49,8 @@ start is cured.
   takes the smallest, and then the later. It goes over the jobs at most 20 times for each of the two.
 - Jobs that `after=` links may move together. Of equally good ways to move them, the search takes the
   one whose shifts add up to the least, and then the later.
+- A job only pushes jobs that come after it or before it, directly or through others. An unrelated
+  job isn't moved aside to make room for a cure, so a peak that would rise can leave an early start.
 - A frequent job that keeps step with another may move by a whole number of its own intervals. It's
   then listed with that shift, though its schedule reads the same.
 - A peak can't rise even on a resource that has capacity to spare.

@@ -4,6 +4,9 @@ Everyone schedules their nightly job for midnight. `spread` expands cron schedul
 where they overload shared resources or overlap themselves, and suggests small shifts. It only prints
 a report, and changes no file.
 
+Its promises are about the one year that it examines, so **run it again for each year.** Weekdays fall
+on other dates in the next one, and it may have a February 29.
+
 ## Running it
 You need a C compiler and glibc, whose `timegm` makes the calendar. Keep `spread.foreign` in the same
 folder as the program.
@@ -63,10 +66,29 @@ job is `job NAME`, its schedule, and these options in any order:
 | `uses=db,net:70` | What each run holds: here 1 of db and 70 of net. It may be left out |
 | `move=2h`, `move=+2h`, `move=-2h` | How far it may move: either way, only later, or only earlier |
 | `pinned` | It never moves. Each job needs either this or `move=` |
+| `after=extract,fetch` | The jobs that it comes after, from anywhere in the file. It may be left out |
+| `gap=15m` | With `after=`, a safety margin after each of them, from 0m (the default) to 1d |
 
 A schedule is cron's minute, hour, day, month and weekday, in universal time, with `*`, lists, ranges,
 steps and three-letter names. If neither the day nor the weekday begins with `*`, a job runs when
 either matches. Dates that don't exist, such as April 31, have no runs.
+
+## Jobs that come after others
+Jobs still start when their schedules say, and a weekly job may come after a daily one. Each run
+*follows* the named job's latest run that starts at or before it, even in an earlier year. It is *too
+early* by the minutes from its start until that run's end plus the gap. A job can't come after itself,
+directly or through others, and one with a comma in its name can't be named.
+
+No proposal makes a run follow a different run, or makes it more too early. The search first lowers
+the minutes too early, even if overloads grow longer, and then relieves overloads. For either, a job
+may push those after it later or those before it earlier, each within its own allowance.
+
+If any job has `after=`, the report has this section below Resources. It gives the most that a run is
+too early and how many are, before and after. `--top` doesn't shorten it.
+
+    Jobs that start too early:
+      job     after    by up to   times
+      report  extract  1h -> 30m  365 -> 365
 
 ## What's proved and what's tested
 The proofs start from the jobs as they were read, with the numbers that each field lists, and stop at
@@ -86,6 +108,8 @@ can't crash.
 - Pileups are ranked worst first, and none that `--top` leaves out is worse than one that's listed.
 - A job is found to overlap itself just when one of the year's runs starts while an earlier one is
   going. The first time, the number of times and the shortest gap are right.
+- A job and one that it comes after are listed as too early just when one of the year's runs is, as
+  scheduled or as revised. The most that a run is too early, and how many are, are right for both.
 
 **Checked on every run,** for the year that is examined. It's proved that no calendar or proposal can
 be made without passing these checks, and that the checks mean what is said here. If timegm's answers
@@ -98,21 +122,29 @@ way it would print no report.
 - Each job has exactly as many runs as before.
 - No resource's peak load is higher than before. Nor is it if the week on each side of the year is
   taken in.
+- Each run that starts in the year, before or after it moves, follows the same run as before, and is
+  no more too early. If that run began more than 400 days before the year, and so is long over, the
+  check is that it follows no newer one.
 
 **Only tested:**
-- Reading the file, including which numbers a field's text lists, and refusing a resource that's
-  declared twice.
+- Reading the file, including which numbers a field's text lists, which jobs `after=` names, and
+  refusing a resource that's declared twice or a circle of jobs.
 - Looking up how much of a resource a job holds, which the proofs about loads rely on.
 - That timegm's answers pass the check, and that its first weekday is right. This is tried for each
   year of a 400-year cycle.
 - That the search finds good shifts that pass the checks, leaves alone a job that no shift could
   help, and stays within its memory. It may miss the best arrangement.
+- That it cures early starts first, and moves chains together and no further than is needed. On plain
+  chains of four daily jobs, its answer is compared with the best of all arrangements.
 - Writing the report: that each section is about the right schedules, the names of a pileup's jobs,
-  each resource's overloaded time, the total of runs, and how dates and schedules are written.
+  each resource's overloaded time, the total of runs, the order of the early starts, and how dates
+  and schedules are written.
 
-On generated jobs, the runs, the loads, the revised schedules and the report's pileups, resources and
-self-overlaps are compared with a slow model, which uses a separate calendar and cron.
+On generated jobs, the runs, the loads, the revised schedules and the report's pileups, resources,
+early starts and self-overlaps are compared with a slow model, which uses a separate calendar and cron.
 
-A thousand daily jobs take a few seconds. A heavily overloaded mix, with frequent jobs and allowances
-of up to a day, took 3 seconds for 100 jobs, 25 for 400 and a minute for 1,000. Each resource adds 10
-to 30 ms, and the loads never take more than about 300 MB, however many resources there are.
+A thousand daily jobs take a few seconds, alone or in chains of five. Chains that may move a day or
+more, on resources that stay overloaded, took 25 to 45 seconds. A heavily overloaded mix, with frequent
+jobs and allowances of up to a day, took under a second for 100 jobs, 5 for 400 and 16 for 1,000. Each
+resource adds 10 to 30 ms, and the loads never take more than about 300 MB, however many resources
+there are.
