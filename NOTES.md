@@ -4,8 +4,8 @@
 None.
 
 ## Rules that must always hold
-They are about the year that is examined. Rules 1 to 4 also hold when a chain moves or an early
-start is cured.
+They are about the year that is examined, and about runs that take what the file says. Rules 1 to 4
+also hold when a chain moves, an early start is cured or room is left for overruns.
 
 1. A pinned job never moves.
 2. No run of any other job moves further than that job's allowance.
@@ -18,6 +18,8 @@ start is cured.
 7. Each run that starts in the year, before or after it moves, follows the same run of each job that
    it comes after as it did, and is no more too early than it was.
 8. Every early start in the report is real, and none is left out.
+9. Every figure in the report is for runs that take what the file says, whatever `--overrun` is.
+10. Without `--overrun`, or with 0, overruns play no part: they change no report and cost no time.
 
 ## Other rules
 - A run holds its resources from its first minute until its length has passed, so another may start
@@ -47,6 +49,10 @@ start is cured.
 - Then it lowers the square of each overload, as a share of capacity, summed over all minutes and
   resources. So it may trade a short, tall pileup for longer, lower ones. Of equally good shifts it
   takes the smallest, and then the later. It goes over the jobs at most 20 times for each of the two.
+- With `--overrun`, the overloads that it lowers are those of the longer runs alone. One that needs an
+  overrun weighs as much as one that doesn't, so the report's overloaded time may grow.
+- Rule 4 is about the file's lengths. No room is made for an overrun by raising such a peak, but the
+  peak that the longer runs would reach may rise.
 - Jobs that `after=` links may move together. Of equally good ways to move them, the search takes the
   one whose shifts add up to the least, and then the later.
 - A job only pushes jobs that come after it or before it, directly or through others. An unrelated
@@ -59,5 +65,5 @@ start is cured.
 - Only a file's first mistake is reported. Unknown names in `after=` are looked for once every line
   has been read, and circles after that.
 - Amounts and capacities are whole numbers from 1 to 2^53. A file is refused if the amount times the
-  minutes of a run, summed over a resource's jobs, is more than that.
+  minutes of a run, summed over a resource's jobs, is more than that. Overruns don't count toward it.
 - Shorthands such as `@daily`, and `L`, `?` and `#` in a field, aren't accepted.
