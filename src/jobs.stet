@@ -3,7 +3,24 @@ import ./calendar { Calendar, minutes_per_day }
 import ./schedule { Schedule }
 
 // The calendar reaches far enough back for a run of this length.
-pub type RunLength = Int where 1 <= it <= 366 * minutes_per_day
+const longest_run = 366 * minutes_per_day
+
+pub type RunLength = Int where 1 <= it <= longest_run
+
+// How many percent longer than its typical length a run is taken to be.
+pub type Overrun = Int where 0 <= it <= 100
+
+pub fn with_overrun(length: RunLength, overrun: Overrun) -> RunLength {
+  // It's the first whole minute that is long enough, unless that's past 366 days.
+  claim 100 * (result - 1) < length * (100 + overrun)
+  claim length * (100 + overrun) <= 100 * result or result == 366 * 24 * 60
+
+  // No run is planned as shorter than it is, or as more than twice as long.
+  claim length <= result <= 2 * length
+  claim if overrun == 0 { result == length }
+
+  min(length + (length * overrun).ceil_div(100), longest_run)
+}
 
 // No load is larger than this, so that a year's sum of squared loads fits in an i128.
 pub const max_load = 1 << 53

@@ -2,6 +2,13 @@ import ./job_file
 import ./model
 import ./samples { Sample, SampleYear }
 
+test "an overrun is rounded up to a whole minute, and stops at 366 days" {
+  expect with_overrun(45, 10) == 50
+  expect with_overrun(50, 10) == 55
+  expect with_overrun(1, each(1, 100)) == 2
+  expect with_overrun(each(184, 366) * 1440, 100) == 366 * 1440
+}
+
 fn overlap_of(job: Str) -> SelfOverlap? {
   job_file.parse("job a {job} pinned").jobs[0].self_overlap(Calendar.of(2027))
 }
