@@ -8,9 +8,8 @@
 import big { Integer }
 import ./calendar { minutes_per_day }
 import ./links { Link, minutes_early }
-import ./plans { Plan }
+import ./plans { Plan, Spans }
 import ./scores { Place, Score, best_replies }
-import ./usage { Span }
 
 // To cure early starts, strain is ignored, though no peak may rise.
 pub type Goal = cure | relieve
@@ -18,7 +17,7 @@ pub type Goal = cure | relieve
 data Member {
   job: Size,
   choices: List<Int>,
-  spans: List<Span>,
+  spans: Spans,
   outside: List<Frozen<Link>>,  // Its links to jobs that aren't in the group.
   settled: List<Frozen<Link>>,  // Those, and its links to the members that are placed before it.
   last_pusher: Size?,           // The position of the last of those members.
@@ -39,8 +38,9 @@ pub fn move_together(edit plan: Plan, jobs: [Size], goal: Goal, effort: Int) -> 
   outlooks = find_outlooks(plan, group, best)
   var leads = copy outlooks[0]
   leads.sort_with((a, b) => a.bound.beats(b.bound))
-  per_try =
-    group.members.sum(each => each.spans.size + each.choices.size + plan.jobs[each.job].length)
+  per_try = group.members.sum(
+    each => each.spans.typical.size + each.choices.size + plan.jobs[each.job].length
+  )
   for lead in leads.first_items(1 + effort / per_try) {
     if not lead.bound.beats(best) { break }
     best = try_lead(edit plan, group, lead, outlooks, best) else continue

@@ -35,6 +35,15 @@ pub fn Costs.add(edit self, strains: [i128?], capacity: Int) {
   }
 }
 
+// Rules out the shifts that would raise a peak by `other`, which has costs for the same shifts.
+pub fn Costs.rule_out(edit self, other: Costs) {
+  require other.numerators.size == @numerators.size
+
+  for at, numerator in other.numerators {
+    if numerator is none { @numerators[at] = none }
+  }
+}
+
 // Returns the costs at these positions.
 pub fn Costs.picked(self, positions: [Int]) -> Costs {
   Costs { numerators: positions.map(at => @numerators[at]), denominator: @denominator }

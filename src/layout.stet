@@ -4,24 +4,27 @@
 import big { Integer }
 import ./calendar { Calendar }
 import ./costs { Costs }
-import ./jobs { Job, Workload }
+import ./jobs { Job, Overrun, Workload, with_overrun }
 import ./load
 import ./proposal { Shift, farthest_shift }
 import ./usage { Limits, Span, Usage, spans_of }
 
 pub type Layout {
   pub readonly calendar: Calendar,
-  jobs: List<Job>,  // With their schedules as they are now.
+  overrun: Overrun,
+  jobs: List<Job>,  // With their schedules as they are now, and the overrun in their lengths.
   limits: Map<Text, Limits>,
   kept: Map<Text, Usage>,
 }
 
 // Only the resources of the jobs in `moving` can be asked about. Of those, it keeps the `max_kept`
-// that most of them use.
+// that most of them use. With an overrun its loads have no ceilings, since the promise about peaks
+// is for the file's lengths.
 pub fn Layout.new(
   workload: Workload,
   moving: [Size],
   calendar: Calendar,
+  overrun: Overrun,
   max_kept: Size,
 ) -> Layout {
   var users = Map<Text, Int>()
@@ -29,11 +32,17 @@ pub fn Layout.new(
     for name, _ in workload.jobs[index].uses { users.increment(name) }
   }
 
-  var layout = Layout { calendar, jobs: workload.jobs, limits: Map(), kept: Map() }
+  jobs = workload.jobs.map(job => Job { ..job, length: with_overrun(job.length, overrun) })
+  var layout = Layout { calendar, overrun, jobs, limits: Map(), kept: Map() }
   needed = workload.resources.filter(resource => users.has(resource.name))
   for resource in needed.sorted_by(resource => -users[resource.name]) {
     loads = layout.loads(resource.name)
-    limits = Limits(resource.capacity, loads, farthest_shift)
+    limits = if overrun == 0 {
+      Limits(resource.capacity, loads, farthest_shift)
+    } else {
+      Limits.without_ceilings(resource.capacity)
+    }
+
     layout.limits[resource.name] = limits
     if layout.kept.size < max_kept {
       layout.kept[resource.name] = Usage(limits, loads, farthest_shift)
@@ -51,15 +60,21 @@ fn Layout.work_out(self, resource: Str) -> Usage {
   Usage(@limits[resource], @loads(resource), farthest_shift)
 }
 
-pub fn Layout.with_usage<R: Owned>(self, resource: Str, look: fn(Usage) -> R) -> R {
+fn Layout.with_usage<R: Owned>(self, resource: Str, look: fn(Usage) -> R) -> R {
   if @kept.get(resource) is some(usage) { look(usage) } else { look(@work_out(resource)) }
 }
 
 // Returns the runs that some shift from `earliest` to `latest` would put in the year or its
 // margins.
 pub fn Layout.spans(self, job: Job, earliest: Shift, latest: Shift) -> List<Span> {
-  (from, to) = (1 - job.length - farthest_shift, @calendar.length + farthest_shift)
-  spans_of(job.schedule.starts(@calendar, from - latest, to - earliest), job.length)
+  length = with_overrun(job.length, @overrun)
+  (from, to) = (1 - length - farthest_shift, @calendar.length + farthest_shift)
+  spans_of(job.schedule.starts(@calendar, from - latest, to - earliest), length)
+}
+
+// Whether a job that is at its first schedule meets an overload within the year.
+pub fn Layout.is_overloaded_during(self, job: Job, spans: [Span]) -> Bool {
+  job.uses.any((name, _) => @with_usage(name, usage => usage.is_overloaded_during(spans, 0)))
 }
 
 // Returns a denominator with which these jobs' costs can be added to each other.
@@ -88,7 +103,7 @@ pub fn Layout.lift(edit self, index: Size, spans: [Span], shift: Int) {
 // Puts back a job that was lifted. `job` and `spans` are as it was first scheduled.
 pub fn Layout.place(edit self, index: Size, job: Job, spans: [Span], shift: Int) {
   schedule = job.schedule.shifted(shift) else panic("every choice can be written as a schedule")
-  @jobs[index] = Job { ..job, schedule }
+  @jobs[index] = Job { ..job, schedule, length: with_overrun(job.length, @overrun) }
   for name, amount in job.uses {
     if edit @kept.get(name) is some(usage) { usage.add(spans, shift, amount) }
   }

@@ -24,8 +24,12 @@ pub data Plan {
   choices: List<Choices>,
   links: List<List<Frozen<Link>>>,
   shifts: List<Int>,
-  layout: Layout,
+  layout: Layout,           // With the file's lengths, by which no peak may rise.
+  overrun_layout: Layout?,  // If runs are planned to overrun, strain is judged by this one instead.
 }
+
+// When a job's runs are going, in each of the layouts.
+pub data Spans { typical: List<Span>, overrun: List<Span> }
 
 // Returns the minutes too early on a job's links.
 pub fn Plan.present_early(self, job: Size) -> Int {
@@ -33,30 +37,56 @@ pub fn Plan.present_early(self, job: Size) -> Int {
     else panic("the present shifts keep every link")
 }
 
-pub fn Plan.spans(self, job: Size) -> List<Span> {
+pub fn Plan.spans(self, job: Size) -> Spans {
   distinct = @choices[job].distinct
-  @layout.spans(@jobs[job], distinct[0], distinct[distinct.size - 1])
+  (earliest, latest) = (distinct[0], distinct[distinct.size - 1])
+  Spans {
+    typical: @layout.spans(@jobs[job], earliest, latest),
+    overrun: @overrun_layout?.spans(@jobs[job], earliest, latest) else [],
+  }
 }
 
-pub fn Plan.lift(edit self, job: Size, spans: [Span]) {
-  @layout.lift(job, spans, @choices[job].for_loads(@shifts[job]))
+// Whether a job is at its first schedule, and meets no overload there, not even by an overrun.
+pub fn Plan.is_content(self, job: Size, spans: Spans) -> Bool {
+  @shifts[job] == 0 and not match @overrun_layout {
+    some(layout) => layout.is_overloaded_during(@jobs[job], spans.overrun)
+    none => @layout.is_overloaded_during(@jobs[job], spans.typical)
+  }
 }
 
-pub fn Plan.place(edit self, job: Size, spans: [Span], shift: Int) {
-  @layout.place(job, @jobs[job], spans, @choices[job].for_loads(shift))
+pub fn Plan.lift(edit self, job: Size, spans: Spans) {
+  for_loads = @choices[job].for_loads(@shifts[job])
+  @layout.lift(job, spans.typical, for_loads)
+  if edit @overrun_layout is some(layout) { layout.lift(job, spans.overrun, for_loads) }
+}
+
+pub fn Plan.place(edit self, job: Size, spans: Spans, shift: Int) {
+  for_loads = @choices[job].for_loads(shift)
+  @layout.place(job, @jobs[job], spans.typical, for_loads)
+  if edit @overrun_layout is some(layout) {
+    layout.place(job, @jobs[job], spans.overrun, for_loads)
+  }
+
   @shifts[job] = shift
 }
 
 // Returns what it would cost to put back a job that was lifted, at each of the shifts, in order.
-pub fn Plan.costs(self, job: Size, spans: [Span], shifts: [Int], denominator: Integer) -> Costs {
+pub fn Plan.costs(self, job: Size, spans: Spans, shifts: [Int], denominator: Integer) -> Costs {
   choices = @choices[job]
-  if choices.all.size == choices.distinct.size {
-    return @layout.costs(@jobs[job], spans, shifts, denominator)
-  }
+  if choices.all.size == choices.distinct.size { return @costs_at(job, spans, shifts, denominator) }
 
   for_loads = shifts.map(shift => choices.for_loads(shift))
   var distinct = for_loads.sorted()
   distinct.dedup()
   positions = for_loads.map(shift => distinct.partition_point(each => each < shift))
-  @layout.costs(@jobs[job], spans, distinct, denominator).picked(positions)
+  @costs_at(job, spans, distinct, denominator).picked(positions)
+}
+
+// The same, for shifts that loads are worked out at.
+fn Plan.costs_at(self, job: Size, spans: Spans, shifts: [Int], denominator: Integer) -> Costs {
+  typical = @layout.costs(@jobs[job], spans.typical, shifts, denominator)
+  layout = @overrun_layout else return typical
+  var planned = layout.costs(@jobs[job], spans.overrun, shifts, denominator)
+  planned.rule_out(typical)
+  planned
 }

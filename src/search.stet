@@ -4,7 +4,7 @@
 import ./calendar { Calendar }
 import ./chains { Goal }
 import ./groups
-import ./jobs { Job, Workload }
+import ./jobs { Job, Overrun, Workload }
 import ./layout { Layout }
 import ./links
 import ./plans { Choices, Plan }
@@ -23,14 +23,21 @@ const rounds_per_group_move = 5
 // enough for about 600 tries with five daily jobs that may move two hours.
 const effort_per_round = 2_000_000
 
-pub fn propose(workload: Workload, calendar: Calendar) -> Proposal {
+// The overloads that it relieves are those that there would be if every run had this `overrun`.
+// Peaks and early starts are still judged by the file's lengths, which the proposal keeps.
+pub fn propose(workload: Workload, calendar: Calendar, overrun: Overrun = 0) -> Proposal {
   claim identical(result.before, workload) and result.calendar == calendar
 
-  Proposal.checked(workload, find_shifts(workload, calendar, max_kept_usages), calendar)
+  Proposal.checked(workload, find_shifts(workload, calendar, overrun, max_kept_usages), calendar)
     else panic("the search broke a promise")
 }
 
-fn find_shifts(workload: Workload, calendar: Calendar, max_kept: Size) -> List<Int> {
+fn find_shifts(
+  workload: Workload,
+  calendar: Calendar,
+  overrun: Overrun,
+  max_kept: Size,
+) -> List<Int> {
   jobs = workload.jobs
   all_links = links.links_by_job(jobs, jobs.map(reach_of), calendar)
   choices =
@@ -42,8 +49,20 @@ fn find_shifts(workload: Workload, calendar: Calendar, max_kept: Size) -> List<I
   movers.sort_by(at => (choices[at].distinct.size, -jobs[at].length))
 
   all_groups = groups.find(all_links, can_move)
-  layout = Layout(workload, movers, calendar, max_kept)
-  var plan = Plan { jobs, choices, links: all_links, shifts: List.filled(jobs.size, 0), layout }
+  kept_by_each = if overrun == 0 { max_kept } else { max_kept / 2 }
+  var plan = Plan {
+    jobs,
+    choices,
+    links: all_links,
+    shifts: List.filled(jobs.size, 0),
+    layout: Layout(workload, movers, calendar, 0, kept_by_each),
+    overrun_layout: if overrun == 0 {
+      none
+    } else {
+      Layout(workload, movers, calendar, overrun, kept_by_each)
+    },
+  }
+
   for goal in Goal.all {
     for round in 1..=max_rounds {
       previous = copy plan.shifts
@@ -110,18 +129,14 @@ fn runs_in_year(starts: [Int], shift: Int, calendar: Calendar) -> Int {
 
 // Moves one job from its present shift to its best one that adds no minutes too early.
 fn move_to_best(edit plan: Plan, mover: Size) {
-  (job, present, present_early) = (plan.jobs[mover], plan.shifts[mover], plan.present_early(mover))
+  (job, present_early) = (plan.jobs[mover], plan.present_early(mover))
   choices = plan.choices[mover].all.filter(shift => {
     links.minutes_early(plan.links[mover], mover, shift, plan.shifts) is some(early)
       and early <= present_early
   })
 
   spans = plan.spans(mover)
-  is_content = present == 0 and not job.uses.any((name, _) => {
-    plan.layout.with_usage(name, usage => usage.is_overloaded_during(spans, 0))
-  })
-
-  if is_content { return }
+  if plan.is_content(mover, spans) { return }
 
   plan.lift(mover, spans)
   costs = plan.costs(mover, spans, choices, plan.layout.denominator([job]))

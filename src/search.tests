@@ -6,10 +6,10 @@ import ./samples {
   Move, Sample, SampleJob, SampleJobs, SampleOrder, SampleYear, Units, capacities, file_of,
 }
 
-fn shifts_for(jobs: [Str]) -> List<Int> {
+fn shifts_for(jobs: [Str], overrun: Overrun = 0) -> List<Int> {
   var text = "resource db 1\nresource net 10\n"
   for at, job in jobs { text.add("job job{at} {job}\n") }
-  propose(job_file.parse(text), Calendar.of(2027)).shifts
+  propose(job_file.parse(text), Calendar.of(2027), overrun).shifts
 }
 
 const midnight = "0 0 * * * takes=30m uses=db"
@@ -131,6 +131,63 @@ test "a job stops short of its leader's end, its leader's next run and the job a
     == [0, 20, 0]
 }
 
+test "room is left after a run, whether it's pinned or it moves" {
+  expect shifts_for(["{midnight} pinned", "{midnight} move=2h"], overrun: 10) == [0, 33]
+  expect shifts_for(["{midnight} pinned", "{midnight} move=-2h"], overrun: 1) == [0, -31]
+  expect shifts_for(["{midnight} pinned", "{midnight} move=40m"], overrun: 100) == [0, 40]
+}
+
+test "a job moves if an overrun alone would overload it, be it its own or another's" {
+  next = "30 0 * * * takes=30m uses=db"
+  expect shifts_for(["{midnight} pinned", "{next} move=1h"], overrun: 10) == [0, 3]
+  expect shifts_for(["{midnight} move=1h", "{next} pinned"], overrun: 10) == [-3, 0]
+  expect shifts_for(["{midnight} move=1h", "33 0 * * * takes=1m uses=db move=1h"], overrun: 10)
+    == [0, 0]
+}
+
+test "no room is made by raising a real peak, even where overruns would reach a higher one" {
+  // Past ten minutes later, two runs would really hold net at once.
+  expect shifts_for(
+    [
+      "{midnight} pinned",
+      "30 0 * * * takes=30m uses=db,net:2 move=+1h",
+      "10 1 * * * takes=2h uses=net:2 pinned",
+    ],
+    overrun: 100,
+  ) == [0, 10, 0]
+}
+
+test "a real overload is relieved, though overruns would then reach a higher peak" {
+  // The last two would only hold net at once if a run overran.
+  expect shifts_for(
+    [
+      "{midnight} pinned",
+      "0 0 * * * takes=30m uses=db,net:2 move=+1h",
+      "3 1 * * * takes=2h uses=net:2 pinned",
+    ],
+    overrun: 10,
+  ) == [0, 33, 0]
+}
+
+test "an overload that needs an overrun weighs as much as a real one" {
+  // It takes a real minute with the third job, and one of overrun, over ten of the first's overrun.
+  expect shifts_for(
+    [
+      "0 0 * * * takes=1h uses=db pinned",
+      "0 1 * * * takes=5m uses=db move=+1h",
+      "0 2 * * * takes=1m uses=db pinned",
+      "0 9 1 1 * takes=1m uses=db:2 pinned",
+    ],
+    overrun: 100,
+  ) == [0, 60, 0, 0]
+}
+
+test "an overrun makes no start too early" {
+  (leader, job) = ("0 0 * * * takes=30m", "0 0 * * * takes=30m move=2h after=job0 gap=5m")
+  expect shifts_for(["{leader} pinned", job], overrun: 100) == [0, 35]
+  expect shifts_for(["{leader} uses=db pinned", "{job} uses=db"], overrun: 100) == [0, 60]
+}
+
 test "a job that would meet the same load at any time is left where it is" (
   sample: Sample,
   length: RunLength,
@@ -179,9 +236,9 @@ test "a job takes the smallest of the shifts that add exactly the least strain" 
 
 test "the shifts don't depend on how many usages are kept" (jobs: SampleJobs, year: SampleYear) {
   (workload, calendar) = (job_file.parse(file_of(jobs)), Calendar.of(year.number))
-  with_all_kept = find_shifts(workload, calendar, capacities.size)
+  with_all_kept = find_shifts(workload, calendar, 0, capacities.size)
   for max_kept in 0..capacities.size {
-    expect find_shifts(workload, calendar, max_kept) == with_all_kept
+    expect find_shifts(workload, calendar, 0, max_kept) == with_all_kept
   }
 }
 

@@ -36,6 +36,11 @@ pub fn Limits.new(capacity: Int, loads: [Int], margin: Margin) -> Limits {
   Limits { capacity, year_ceiling: load.peak(year), margin_ceiling: load.peak(loads) }
 }
 
+// No load passes these ceilings.
+pub fn Limits.without_ceilings(capacity: Int) -> Limits {
+  Limits { capacity, year_ceiling: Int.max_value(), margin_ceiling: Int.max_value() }
+}
+
 pub type Usage {
   pub readonly limits: Limits,
   loads: List<Int>,  // At each minute of the year, and of a margin on each side of it.
