@@ -1,5 +1,7 @@
 import ./calendar { Calendar }
 import ./job_file
+import ./jobs { Overrun }
+import ./model
 import ./search
 
 // The jobs are named a, b, c and so on.
@@ -138,7 +140,12 @@ data Step { delay: Few, length: Few, earlier: Few, later: Few, is_loaded: Bool }
 
 // Returns one day's minutes too early, strain, minutes moved and minutes moved earlier, or none if
 // the shifts break a promise. Each job has a resource of its own, with `busy` as its other load.
-fn judge(steps: [Step], busy: [[Few; 12]], shifts: [Int]) -> (Int, Int, Int, Int)? {
+fn judge(
+  steps: [Step],
+  busy: [[Few; 12]],
+  shifts: [Int],
+  overrun: Overrun,
+) -> (Int, Int, Int, Int)? {
   var early = 0, strain = 0, start = 3
   for at, step in steps {
     if at > 0 {
@@ -155,7 +162,16 @@ fn judge(steps: [Step], busy: [[Few; 12]], shifts: [Int]) -> (Int, Int, Int, Int
     }))
 
     if (loads[1].max() else 0) > (loads[0].max() else 0) { return none }
-    strain += loads[1].sum(load => max(load - 1, 0).pow(2))
+    var planned = List.filled(40, 0)
+    for minute in 0..model.longer(step.length + 1, overrun) {
+      planned[start + shifts[at] + minute] += 1
+    }
+
+    for other in 0..24 {
+      for minute in 0..model.longer(1, overrun) { planned[other + minute] += busy[at][other % 12] }
+    }
+
+    strain += planned.sum(load => max(load - 1, 0).pow(2))
   }
 
   (early, strain, shifts.sum(shift => shift.abs()), shifts.sum(shift => max(-shift, 0)))
@@ -171,6 +187,19 @@ test "a plain chain takes the best of all its arrangements" (
   busy: [[Few; 12]; 4],
 ) {
   set_time_limit(120s)
+  compare_with_all_arrangements(steps, busy, 0)
+}
+
+test "a plain chain takes the best of all its arrangements for an overrun" (
+  steps: [Step; 4],
+  busy: [[Few; 12]; 4],
+  overrun: Overrun,
+) {
+  set_time_limit(120s)
+  compare_with_all_arrangements(steps, busy, overrun)
+}
+
+fn compare_with_all_arrangements(steps: [Step], busy: [[Few; 12]], overrun: Overrun) {
   var text = "", others = "", start = 3, arrangements: List<List<Int>> = [[]]
   for at, step in steps {
     if at > 0 { start += step.delay }
@@ -196,7 +225,7 @@ test "a plain chain takes the best of all its arrangements" (
     arrangements = arrangements.flat_map(some_shifts => range.map(shift => some_shifts + [shift]))
   }
 
-  shifts = search.propose(job_file.parse(text + others), Calendar.of(2027)).shifts
-  expect judge(steps, busy, shifts[..4])
-    == arrangements.filter_map(each => judge(steps, busy, each)).min()
+  shifts = search.propose(job_file.parse(text + others), Calendar.of(2027), overrun).shifts
+  expect judge(steps, busy, shifts[..4], overrun)
+    == arrangements.filter_map(each => judge(steps, busy, each, overrun)).min()
 }

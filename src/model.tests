@@ -18,20 +18,28 @@ pub fn starts(schedule: Str, year: Int, from: Int, to: Int) -> List<Int> {
 
 pub fn year_length(year: Int) -> Int { (337 + time.days_in_month(year, 2)) * 1440 }
 
+// Returns the first whole number of minutes that is at least `percent` longer.
+pub fn longer(length: Int, percent: Int) -> Int {
+  var minutes = length
+  while minutes * 100 < length * (100 + percent) and minutes < 366 * 1440 { minutes += 1 }
+  minutes
+}
+
 // Returns the load at each minute of the year, with each job on the schedule that's given for it.
-// A margin adds that many minutes on each side.
+// A margin adds that many minutes on each side, and an overrun makes each run that much longer.
 pub fn loads(
   jobs: [SampleJob],
   schedules: [Text],
   resource: Str,
   year: Int,
   margin: Int = 0,
+  overrun: Int = 0,
 ) -> List<Int> {
   var totals = List.filled(year_length(year) + 2 * margin, 0)
   for at, job in jobs {
-    amount = job.amount(resource)
+    (amount, length) = (job.amount(resource), longer(job.length.minutes, overrun))
     for start in starts(schedules[at], year, -1440 - margin, year_length(year) + margin) {
-      for minute in margin + start..margin + start + job.length.minutes {
+      for minute in margin + start..margin + start + length {
         if 0 <= minute < totals.size { totals[minute] += amount }
       }
     }

@@ -242,10 +242,19 @@ test "the shifts don't depend on how many usages are kept" (jobs: SampleJobs, ye
   }
 }
 
+test "nor do they with an overrun" (jobs: SampleJobs, order: SampleOrder, overrun: Overrun) {
+  set_time_limit(120s)
+  (workload, calendar) = (job_file.parse(file_of(jobs, order)), Calendar.of(2027))
+  expect find_shifts(workload, calendar, overrun, 2)
+    == find_shifts(workload, calendar, overrun, 2 * capacities.size)
+}
+
 // A year of one resource's loads takes over 4 MB, so this is too little for a hundred of them.
 const memory_limit = 350 << 20
 
 test "a resource for each of many hosts doesn't fill the memory" {
+  set_time_limit(120s)
+  overrun = each(0, 20)
   var text = ""
   for host in 0..100 {
     text.add("resource host{host} 1\n")
@@ -254,7 +263,7 @@ test "a resource for each of many hosts doesn't fill the memory" {
   }
 
   shifts = tasks.isolated(limits: tasks.Limits { memory: memory_limit }, () => {
-    propose(job_file.parse(text), Calendar.of(2027)).shifts
+    propose(job_file.parse(text), Calendar.of(2027), overrun).shifts
   })
 
   expect shifts.chunks(2).all(pair => pair == [0, -5])
@@ -280,9 +289,39 @@ test "by the model, jobs that come after others keep every promise, and move onl
   judge_by_model(jobs, order, year.number)
 }
 
-fn judge_by_model(jobs: [SampleJob], order: SampleOrder, year: Int) {
+test "by the model, planning for overruns keeps every promise, and moves jobs only to gain" (
+  jobs: SampleJobs,
+  order: SampleOrder,
+  year: SampleYear,
+  overrun: Overrun,
+) {
+  set_time_limit(120s)
+  judge_by_model(jobs, order, year.number, overrun)
+}
+
+test "where no peak is in the way, overruns give the shifts that longer runs would" (
+  jobs: SampleJobs,
+  year: SampleYear,
+  overrun: Overrun,
+) {
+  set_time_limit(120s)
+
+  // This sets the peaks, far above the samples' loads, on a day when they are kept from running.
+  tower = "job tower 0 12 20 6 * takes=1m uses=db:1000,net:1000 pinned\n"
+  text = file_of(jobs.map(job => {
+    months = if job.schedule.months is :monthly { samples.Months.long } else { job.schedule.months }
+    SampleJob { ..job, schedule: Sample { ..job.schedule, months } }
+  }))
+
+  (workload, calendar) = (job_file.parse(text + tower), Calendar.of(year.number))
+  longer = workload.jobs.map(job => Job { ..job, length: model.longer(job.length, overrun) })
+  expect propose(workload, calendar, overrun).shifts
+    == propose(Workload { ..workload, jobs: longer }, calendar).shifts
+}
+
+fn judge_by_model(jobs: [SampleJob], order: SampleOrder, year: Int, overrun: Overrun = 0) {
   end = model.year_length(year)
-  proposal = propose(job_file.parse(file_of(jobs, order)), Calendar.of(year))
+  proposal = propose(job_file.parse(file_of(jobs, order)), Calendar.of(year), overrun)
   before = jobs.map(job => job.schedule.text())
   after = proposal.after.jobs.map(job => "{job.schedule}")
   for at, job in jobs {
@@ -318,7 +357,8 @@ fn judge_by_model(jobs: [SampleJob], order: SampleOrder, year: Int) {
     expect (wide_now.max() else 0) <= (wide_was.max() else 0)
     (was, now) = (wide_was[week..week + end], wide_now[week..week + end])
     expect (now.max() else 0) <= (was.max() else 0)
-    relief += strain(was, capacity) - strain(now, capacity)
+    relief += strain(model.loads(jobs, before, name, year, 0, overrun), capacity)
+      - strain(model.loads(jobs, after, name, year, 0, overrun), capacity)
   }
 
   expect cured > 0 or cured == 0 and relief > 0.0 or after == before
