@@ -21,15 +21,15 @@ pub fn Costs.new(shift_count: Size, denominator: Integer) -> Costs {
 }
 
 // Adds one resource's strain at each shift.
-pub fn Costs.add(edit self, strains: [i128?], capacity: Int) {
+pub fn Costs.add(edit self, strains: [Integer?], capacity: Int) {
   require strains.size == @numerators.size
 
   division =
     @denominator.div_rem_floor(Integer.from_int(capacity).pow(2)) else panic("a capacity isn't 0")
   for at, strain in strains {
-    if strain == 0 { continue }
+    if strain is some(more) and more.is_zero() { continue }
     @numerators[at] = match (@numerators[at], strain) {
-      (some(sum), some(more)) => sum.add(Integer.from_i128(more).mul(division.quotient))
+      (some(sum), some(more)) => sum.add(more.mul(division.quotient))
       else => none
     }
   }

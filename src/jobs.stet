@@ -22,7 +22,8 @@ pub fn with_overrun(length: RunLength, overrun: Overrun) -> RunLength {
   min(length + (length * overrun).ceil_div(100), longest_run)
 }
 
-// No load is larger than this, so that a year's sum of squared loads fits in an i128.
+// No load is larger than this, nor with an overrun more than twice it. So a year's sum of squared
+// loads fits in 128 bits.
 pub const max_load = 1 << 53
 
 // A quantity of a resource, in whatever unit the user chose for it.

@@ -93,6 +93,13 @@ test "a huge overload on one resource doesn't hide the relief of another" {
   expect shifts_for(["{midnight} pinned", "{midnight},net:8000000000 move=1h"]) == [0, 30]
 }
 
+test "the largest load can overrun all year" {
+  // Each run then meets the next, so the load is twice the largest that a file may have. The
+  // link is what makes the search weigh a job that every shift leaves the same.
+  largest = "* * * * * takes=1m uses=db:9007199254740992 move=1m after=job0"
+  expect shifts_for(["* * * * * takes=1m move=1m", largest], overrun: each(1, 100)) == [0, 0]
+}
+
 test "frequent jobs take turns" {
   expect shifts_for(["*/15 * * * * takes=5m uses=db move=1h"; 3]) == [5, -5, 0]
 }

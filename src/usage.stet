@@ -3,6 +3,7 @@
 //
 // A resource's *strain* is the square of its load above capacity, summed over the year's minutes.
 // Squaring makes two small overloads better than one large one.
+import big { Integer }
 import ./calendar { minutes_per_day }
 import ./load { Margin }
 
@@ -80,8 +81,9 @@ fn Usage.indexes(self, span: Span, shift: Int, low: Int, high: Int) -> (Int, Int
 //
 // A shift carries some of the job's minutes out of the year, and may bring others in. Those that
 // leave aren't relieved by leaving, so it's charged for whichever of the two add more strain.
-pub fn Usage.costs(self, spans: [Span], shifts: [Int], amount: Int) -> List<i128?> {
-  this_year = @harms(clipped(spans, 0, @year_length), shifts, amount)
+pub fn Usage.costs(self, spans: [Span], shifts: [Int], amount: Int) -> List<Integer?> {
+  this_year =
+    @harms(clipped(spans, 0, @year_length), shifts, amount, Harm { strain_in_year: baseline })
   other_years = @harms(
     clipped(spans, Int.min_value(), 0) + clipped(spans, @year_length, Int.max_value()),
     shifts,
@@ -90,8 +92,16 @@ pub fn Usage.costs(self, spans: [Span], shifts: [Int], amount: Int) -> List<i128
   List.filled_by(shifts.size, at => {
     (own, other) = (this_year[at], other_years[at])
     strain = own.strain_in_year + max(own.strain_in_margins, other.strain_in_year)
-    if own.breaches + other.breaches > 0 { none } else { strain }
+    if own.breaches + other.breaches > 0 { none } else { above_baseline(strain) }
   })
+}
+
+// A year's strain may need all 128 bits, so it's counted up from here and not from 0.
+const baseline = i128.min_value()
+
+fn above_baseline(count: i128) -> Integer {
+  if count < 0 { return Integer.from_i128(count - baseline) }
+  Integer.from_i128(count).sub(Integer.from_i128(baseline))
 }
 
 fn clipped(spans: [Span], from: Int, to: Int) -> List<Span> {
@@ -145,12 +155,18 @@ fn Usage.are_alike(self, a: Span, b: Span, earliest: Int, latest: Int) -> Bool {
     and @loads[a.from + from..a.to + to] == @loads[b.from + from..b.to + to]
 }
 
-// `shifts` has to be in order.
-fn Usage.harms(self, spans: [Span], shifts: [Int], amount: Int) -> List<Harm> {
+// Each harm is added to `start`. `shifts` has to be in order.
+fn Usage.harms(
+  self,
+  spans: [Span],
+  shifts: [Int],
+  amount: Int,
+  start: Harm = Harm {},
+) -> List<Harm> {
   if shifts.is_empty() { return [] }
   repeats = @repeats(spans, shifts)
   minutes = repeats.sum(each => each.span.to - each.span.from)
-  var harms = List<Harm>(), harm = Harm {}
+  var harms = List<Harm>(), harm = start
   for at, shift in shifts {
     if at > 0 and (shift - shifts[at - 1] - 1) * 2 * repeats.size < minutes {
       // With each minute later, a span only loses its first minute and gains a last one.
@@ -161,7 +177,7 @@ fn Usage.harms(self, spans: [Span], shifts: [Int], amount: Int) -> List<Harm> {
         }
       }
     } else {
-      harm = Harm {}
+      harm = start
       for Repeat { span, times } in repeats {
         for minute in span.from + shift..span.to + shift {
           @count(edit harm, minute, span.runs * amount, times)

@@ -52,11 +52,19 @@ test "costs and loads are what adding each run a minute at a time gives" (
       added_strain(loads, expected, 2 + shift, capacity),
     )
     raises_peak = peak(expected[2..13]) > 9 or peak(expected) > peak(loads)
-    expect costs[at] == if raises_peak { none } else { i128(added) }
+    expect costs[at] == if raises_peak { none } else { Integer.from_int(added) }
     expect usage.is_overloaded_during(spans, shift) == meets_overload
     usage.add(spans, shift, amount)
     expect usage.loads == expected
   }
+}
+
+test "a leap year of twice the largest load has its exact strain" {
+  (length, load) = (366 * 1440, 1 << 54)
+  usage = Usage(Limits.without_ceilings(1), List.filled(length + 4, 0), 2)
+  exact = Integer.from_int(load - 1).pow(2).mul_int(length)
+  expect usage.costs([Span { from: -9, to: length + 9, runs: 2 }], [-2, -1, 0, 2], load / 2)
+    .all(cost => cost == exact)
 }
 
 // The year has 6 days and each margin 3, which are all alike but for one minute near a midnight.
