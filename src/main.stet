@@ -1,4 +1,4 @@
-// spread [FILE] [--year YEAR] [--top N]
+// spread [FILE] [--year YEAR] [--top N] [--overrun PERCENT]
 //
 // Reads a job file, and prints revised schedules and the worst pileups that remain.
 import cli
@@ -7,6 +7,7 @@ import system
 import time
 import ./calendar { Calendar, Year }
 import ./job_file
+import ./jobs { Overrun }
 import ./report
 import ./search
 
@@ -15,11 +16,14 @@ data Options {
   file: cli.FileOrDash?,  // the resources and jobs (default: standard input)
   year: Year?,            // the year to examine (default: this one)
   top: Top = 10,          // how many pileups to list
+  overrun: Overrun = 0,   // leave room for runs that are this much longer than takes= says
 }
 
 type Top = Int where it >= 1
 
-Options is cli.Cli { file as "FILE", year as "--year YEAR", top as "--top N" }
+Options is cli.Cli {
+  file as "FILE", year as "--year YEAR", top as "--top N", overrun as "--overrun PERCENT"
+}
 
 data Failure { exit_code: u8, message: Text }
 
@@ -41,7 +45,8 @@ fn run(options: Options) {
     fail Failure { exit_code: 2, message: "can't make a calendar for {year}: {e}" }
   }
 
-  text = report.write(search.propose(workload, calendar), options.top)
+  proposal = search.propose(workload, calendar, options.overrun)
+  text = report.write(proposal, options.top, options.overrun)
   io.with_stdout(add => add(text)) catch e {
     fail Failure { exit_code: 3, message: "the output is incomplete: {e}" }
   }

@@ -1,17 +1,18 @@
 // What the command prints.
 import unicode
 import ./calendar { Calendar }
-import ./jobs { Resource, Workload }
+import ./jobs { Overrun, Resource, Workload }
 import ./load
 import ./minutes
 import ./order
 import ./pileups
 import ./proposal { Proposal }
 
-// `top` is the most pileups to list.
-pub fn write(proposal: Proposal, top: Int) -> Text {
+// `top` is the most pileups to list. The `overrun` that was planned for is named, and is in no
+// figure.
+pub fn write(proposal: Proposal, top: Int, overrun: Overrun = 0) -> Text {
   var sections: List<Text> = [
-    summary(proposal),
+    summary(proposal, overrun),
     worst_pileups("Worst pileups as scheduled", proposal.before, proposal.calendar, top),
     revised_schedules(proposal),
     resources(proposal),
@@ -26,7 +27,7 @@ pub fn write(proposal: Proposal, top: Int) -> Text {
   sections.join("\n")
 }
 
-fn summary(proposal: Proposal) -> Text {
+fn summary(proposal: Proposal, overrun: Overrun) -> Text {
   (jobs, year) = (proposal.before.jobs, proposal.calendar.year)
   var runs = 0, idle = List<List<Text>>()
   for job in jobs {
@@ -35,7 +36,8 @@ fn summary(proposal: Proposal) -> Text {
     if count == 0 { idle.push(row([job.name, "{job.schedule}"])) }
   }
 
-  line = "{year}, in UTC: {counted(jobs.size, "job")}, {counted(runs, "run")}\n"
+  planned = if overrun > 0 { ", planned for {overrun}% overruns" } else { "" }
+  line = "{year}, in UTC: {counted(jobs.size, "job")}, {counted(runs, "run")}{planned}\n"
   if idle.is_empty() { return line }
   "{line}\n" + section("Jobs whose dates don't exist in {year}", ["job", "schedule"], idle)
 }

@@ -81,9 +81,15 @@ fn expected_early_starts(
 }
 
 // Only the revised schedules and their shifts come from the program. search.tests judges those.
-fn compare_with_model(jobs: [SampleJob], year: Int, top: Int, order: SampleOrder = SampleOrder {}) {
-  proposal = search.propose(job_file.parse(file_of(jobs, order)), Calendar.of(year))
-  report = write(proposal, top)
+fn compare_with_model(
+  jobs: [SampleJob],
+  year: Int,
+  top: Int,
+  order: SampleOrder = SampleOrder {},
+  overrun: Overrun = 0,
+) {
+  proposal = search.propose(job_file.parse(file_of(jobs, order)), Calendar.of(year), overrun)
+  report = write(proposal, top, overrun)
   before = jobs.map(job => job.schedule.text())
   after = proposal.after.jobs.map(job => "{job.schedule}")
 
@@ -97,7 +103,8 @@ fn compare_with_model(jobs: [SampleJob], year: Int, top: Int, order: SampleOrder
   }
 
   totals = "{jobs.size.with_noun("job", "jobs")}, {runs.with_noun("run", "runs")}"
-  expect report.starts_with("{year}, in UTC: {totals}\n")
+  ending = if overrun == 0 { "\n" } else { ", planned for {overrun}% overruns\n" }
+  expect report.starts_with("{year}, in UTC: {totals}{ending}")
   expect rows_under("Worst pileups as scheduled", report)
     == expected_pileups(jobs, before, year, top)
   expect rows_under("Revised schedules", report) == revised
@@ -124,6 +131,16 @@ test "the report on jobs that come after others is the model's" (
 ) {
   set_time_limit(120s)
   compare_with_model(jobs, year.number, top, order)
+}
+
+test "whatever the overrun, the report's figures are the model's for the file's lengths" (
+  jobs: SampleJobs,
+  order: SampleOrder,
+  year: SampleYear,
+  overrun: Overrun,
+) {
+  set_time_limit(120s)
+  compare_with_model(jobs, year.number, 10, order, overrun)
 }
 
 // Generated jobs are often too few, or run on too few days, to meet.
