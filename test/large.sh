@@ -17,6 +17,13 @@ expect_line '1,000 jobs, 366,000 runs'
 expect_line '^Worst remaining pileups: none$'
 [ "$(grep -c '100 -> 2 ' out)" = 10 ]
 
+# With 20% overruns the places are 6 minutes apart, and the last is 294 minutes after midnight.
+sed 's/+245m/+294m/' crowd > slow_crowd
+"$PROGRAM" slow_crowd --year 2028 --overrun 20 > out
+expect_line 'runs, planned for 20% overruns$'
+[ "$(grep -c ' 4h54m later ' out)" = 20 ]
+[ "$(grep -c '100 -> 2 ' out)" = 10 ]
+
 cat > extremes <<'END'
 resource small 1
 resource large 9007199254740992
@@ -27,8 +34,8 @@ job yearly  0 0 1 1 *           takes=366d uses=small                    move=40
 job often   */2 * * * mon-fri   takes=1m   uses=small                    move=7d
 job mondays 0 0-11 * * mon      takes=200d uses=small                    move=7d
 END
-for year in 1 9999; do
-  "$PROGRAM" extremes --year "$year" > out
+for options in '--year 1' '--year 9999' '--year 1 --overrun 100' '--year 9999 --overrun 100'; do
+  "$PROGRAM" extremes $options > out
   expect_line '^  tiny +9007199254740992 of 1 +365 '
   expect_line '^  large .* 8959680000000000 -> 8959680000000000 '
   expect_line '^  endless +366d +1m +525600 '
@@ -54,7 +61,7 @@ job endless * * * * *          takes=366d uses=small move=7d after=yearly gap=1d
 job often   */2 * * * mon-fri  takes=1m   uses=small move=7d after=endless,yearly gap=1d
 job leap    0 0 29 2 *         takes=366d uses=small move=7d after=often
 END
-for year in 1 9999; do
-  "$PROGRAM" extreme_chain --year "$year" > out
+for options in '--year 1' '--year 9999' '--year 9999 --overrun 100'; do
+  "$PROGRAM" extreme_chain $options > out
   expect_line '^  endless +yearly +367d -> 367d +525600 -> 525600$'
 done
