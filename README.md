@@ -15,8 +15,10 @@ folder as the program.
     out/spread example.jobs --year 2027
 
 With no file it reads standard input. `--year` is this year by default, and `--top N` lists N pileups
-in place of 10. It exits with 0 if it printed a report, even if pileups remain, with 1 for a mistake
-in the file, with 2 if it couldn't start or read the file, and with 3 if its output was lost.
+in place of 10. `--overrun PERCENT` leaves room for slow runs, as described below.
+
+It exits with 0 if it printed a report, even if pileups remain, with 1 for a mistake in the file,
+with 2 for a wrong option or if it couldn't start or read the file, and with 3 if its output was lost.
 If its reader stops early, as `head` does, it ends quietly with 141.
 
 This is example.jobs:
@@ -90,6 +92,22 @@ too early and how many are, before and after. `--top` doesn't shorten it.
       job     after    by up to   times
       report  extract  1h -> 30m  365 -> 365
 
+## Leaving room for runs that overrun
+`takes=` is only a typical length, and jobs that are put back to back pile up again on a slow night.
+With `--overrun PERCENT`, a whole number from 0 (the default) to 100, the search relieves overloads as
+if every run, pinned or not, held its resources that much longer. The longer length is rounded up to
+a whole minute, and is at most 366 days. So with `--overrun 10`, 45m counts as 50m.
+
+It leaves that room after a run where it can, and may move a job that only an overrun would overload.
+Where there isn't room for all of it, what remains is weighed as any overload is. So if the percentage
+is more than the night has room for, typical runs may be left more overloaded than without it.
+
+Early starts are judged by `takes=`, since `gap=` is their margin. So are the promise about peaks and
+every figure in the report, and an overload or a self-overlap that needs an overrun isn't listed. The
+first line says what was planned for:
+
+    2027, in UTC: 2 jobs, 730 runs, planned for 20% overruns
+
 ## What's proved and what's tested
 The proofs start from the jobs as they were read, with the numbers that each field lists, and stop at
 the figures that the report is given to print. They don't show that the program finishes, or that it
@@ -110,6 +128,9 @@ can't crash.
   going. The first time, the number of times and the shortest gap are right.
 - A job and one that it comes after are listed as too early just when one of the year's runs is, as
   scheduled or as revised. The most that a run is too early, and how many are, are right for both.
+- A length with an overrun is that percentage longer, rounded up to a minute and at most 366 days.
+  With 0 it's unchanged.
+- Whatever the overrun, the proposal that the report is written from has the file's lengths.
 
 **Checked on every run,** for the year that is examined. It's proved that no calendar or proposal can
 be made without passing these checks, and that the checks mean what is said here. If timegm's answers
@@ -136,6 +157,8 @@ way it would print no report.
   help, and stays within its memory. It may miss the best arrangement.
 - That it cures early starts first, and moves chains together and no further than is needed. On plain
   chains of four daily jobs, its answer is compared with the best of all arrangements.
+- That it leaves room for overruns, and that `--overrun 0` changes nothing. The plain chains are
+  tried with overruns too.
 - Writing the report: that each section is about the right schedules, the names of a pileup's jobs,
   each resource's overloaded time, the total of runs, the order of the early starts, and how dates
   and schedules are written.
@@ -147,4 +170,6 @@ A thousand daily jobs take a few seconds, alone or in chains of five. Chains tha
 more, on resources that stay overloaded, took 25 to 45 seconds. A heavily overloaded mix, with frequent
 jobs and allowances of up to a day, took under a second for 100 jobs, 5 for 400 and 16 for 1,000. Each
 resource adds 10 to 30 ms, and the loads never take more than about 300 MB, however many resources
-there are.
+there are. With `--overrun`, most files take two or three times as long. Those that are too tight for
+the overruns take longer still: a thousand daily jobs took 14 to 20 seconds, and the chains that may
+move a day took two minutes.
