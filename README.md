@@ -111,7 +111,8 @@ first line says what was planned for:
 ## What's proved and what's tested
 The proofs start from the jobs as they were read, with the numbers that each field lists, and stop at
 the figures that the report is given to print. They don't show that the program finishes, or that it
-can't crash.
+can't crash. The rules are about the year that is examined, and about runs that take what the file
+says. Nothing is proved about the loads on a night when runs overrun, even with `--overrun`.
 
 **Proved,** for any jobs and any calendar that passes the check below:
 - A job's runs are exactly the minutes that its five fields name. None is on a date that doesn't
@@ -119,33 +120,32 @@ can't crash.
 - The calendar reaches far enough for the longest run and the largest shift, so no run is missed.
 - A resource's load at each minute is the sum of what the runs that are going hold, and its peak is
   the largest of those loads.
-- Each pileup is real. It stands for whole overloads that peak at its load with the same jobs, and
-  its first time, number of times and overloaded time are theirs.
-- Every overloaded minute is in a pileup. If no resource is declared twice, neither is any pileup
-  listed twice.
+- Each pileup is real, and its figures are right. It sums up the unbroken stretches of overload that
+  peak at the same load with the same jobs. Its time is that of the whole stretches, so a lower peak
+  within one gets no row of its own, even if other jobs cause it.
+- Every overloaded minute is counted in a pileup, and no pileup is listed twice.
 - Pileups are ranked worst first, and none that `--top` leaves out is worse than one that's listed.
 - A job is found to overlap itself just when one of the year's runs starts while an earlier one is
   going. The first time, the number of times and the shortest gap are right.
-- A job and one that it comes after are listed as too early just when one of the year's runs is, as
-  scheduled or as revised. The most that a run is too early, and how many are, are right for both.
+- A job is listed as starting too early just when one of its runs does, as scheduled or as revised.
+  The "by up to" and "times" figures are right.
 - A length with an overrun is that percentage longer, rounded up to a minute and at most 366 days.
   With 0 it's unchanged.
-- Whatever the overrun, the proposal that the report is written from has the file's lengths.
+- A proposal changes only schedules. Even with `--overrun`, its jobs keep the file's lengths.
 
-**Checked on every run,** for the year that is examined. It's proved that no calendar or proposal can
-be made without passing these checks, and that the checks mean what is said here. If timegm's answers
-failed the first, the program would exit with 2. If the search failed another, it would crash. Either
-way it would print no report.
+**Checked on every run.** It's proved that no calendar or proposal can be made without passing these
+checks, and that the checks mean what is said here. If timegm's answers failed the first, the program
+would exit with 2. If the search failed another, it would crash. Either way it would print no report.
 - The calendar has each real date once, in order, and no other. Its weekdays follow one another.
 - A pinned job keeps its schedule.
 - All of a job's runs that touch the year, before or after they move, move by one shift, which is
   within its allowance.
 - Each job has exactly as many runs as before.
-- No resource's peak load is higher than before. Nor is it if the week on each side of the year is
-  taken in.
+- No resource's peak load is higher than before, either in the year or in the year together with the
+  week on each side. A resource may still be overloaded for longer, or on nights when it wasn't.
 - Each run that starts in the year, before or after it moves, follows the same run as before, and is
-  no more too early. If that run began more than 400 days before the year, and so is long over, the
-  check is that it follows no newer one.
+  no more too early. Followed runs from more than 400 days before the year are long over, and aren't
+  told apart.
 
 **Only tested:**
 - Reading the file, including which numbers a field's text lists, which jobs `after=` names, and
