@@ -1,5 +1,76 @@
 # Reviews
 
+## 2027-01-06, second review, at 5d3b935
+One new bug: the search can leave a pileup or an early start that one plain push would clear. I found
+no wrong figure, unsafe proposal or crash. The first review's bug, below, is still open.
+
+### Bug: a job doesn't push twelve jobs that also come after another movable job
+Twelve reports come after two inputs, and one of the inputs meets billing:
+
+    { echo "resource db 1"
+      echo "job billing 0 0 * * * takes=1h  uses=db pinned"
+      echo "job orders  0 0 * * * takes=30m uses=db move=+2h"
+      echo "job rates   0 0 * * * takes=30m move=+2h"
+      for i in $(seq 12); do
+        echo "job report$i 30 0 * * * takes=10m move=+2h after=orders,rates"
+      done
+    } > reports.jobs
+    spread reports.jobs --year 2027
+
+**The right answer** is to move orders and the reports 1h later. That's within every allowance, and
+leaves no overload and no early start. README.md says that a job may push those after it. The ticket
+for `after=` (d52095c) says: "Where a job can only get clear by pushing the jobs after it later, or
+those before it earlier, they move too".
+
+**The program** prints `Revised schedules: none`, and db stays at 2 of 1 every night:
+`7d14h30m -> 7d14h30m`. It does the same with 30 reports. The search is allowed to miss the best
+arrangement, but here it makes no move where the ticket requires one. And it does give the right
+answer if the lines for orders and rates are swapped, if there are 11 reports, or if rates is *pinned*.
+
+It shows in two more ways, each of which also goes away with 11 jobs or with the two lines swapped:
+
+- **An early start isn't cured.** Leave out db, and give orders `after=billing`. Nothing moves, and
+  orders stays too early: `1h -> 1h`, `365 -> 365`. The same 1h push cures it.
+- **Jobs aren't pushed earlier.** Here load and the steps should move 30m earlier. Nothing moves.
+
+      { echo "resource db 1"
+        echo "job billing 0 3 * * * takes=1h uses=db pinned"
+        for i in $(seq 12); do echo "job step$i 30 2 * * * takes=30m move=2h"; done
+        steps=$(seq -s, -f step%g 12)
+        echo "job load 0 3 * * * takes=30m uses=db move=-2h after=$steps"
+        echo "job mail 0 3 * * * takes=5m move=2h after=$steps"
+      } > steps.jobs
+
+I also made 400 random pipelines of 16 to 30 daily jobs, with four inputs, and each later job after one
+to three of the four above it. In 50 of them, moving one job of the proposal and pushing what it must
+would have lowered the minutes too early (19) or the overloads (31). In 2 more it would have done as
+well with smaller shifts. That never happened in 4,000 files of 3 to 8 jobs.
+
+### For the owner to decide
+1. **Allowances add up over repeated runs.** README.md says to run it again each year, and `move=` counts
+   from the schedule in the file. A job at 00:00 with `move=+20m`, under a pinned hour, goes to 00:20.
+   With that schedule copied in, the next run takes it to 00:40. Should README.md warn of that?
+2. **A file in which no job is found gets a clean report,** with `0 jobs` in its first line, and exits
+   with 0. So does an empty pipe from a command that failed, and a file that begins with a comment and
+   ends its lines with CR alone.
+3. **`--year 27` examines the year 27,** and not 2027. The year is printed, but there's no warning.
+
+### What I tried
+- The comparison with single pushes above, a third of it with `--overrun 20`.
+- 6,000 files of linked daily jobs with no resources, against an exact test of whether every early
+  start can be cured. It cured all 2,443 curable files of 3 to 8 jobs, and 1,116 of 1,118 of 14 to 30.
+- 2,670 random files against the program as it was before `--overrun` (8084129), with runs at the year's
+  ends, runs of up to 40 days, allowances of up to a week, and the years 1, 2100 and 9999. Every report
+  was the same, and none crashed with or without an overrun. Four large files took about as long as then.
+- Twelve shapes of 21 to 450 jobs: dense layers of links, frequent linked jobs, weekly and monthly jobs
+  that may move for days, huge unequal capacities, and ten resources to a job. The most was 23 s, and
+  349 MB.
+- The first review's hosts with the longer lengths in the file, the steps back to back, and no option.
+  60, 100 and 200 hosts took 4, 17 and 61 s, so that shape gets slow without `--overrun` too.
+- Wide characters in names, names such as `resource` and `pinned`, UTF-16, a folder or a pipe as the file,
+  a time zone with leap seconds, and the program reached through a link or missing its `.foreign` folder.
+  A weekday of `5#3` is refused, but with "say how long a run is", though the line has `takes=`.
+
 ## 2027-01-06, at 2439998
 One bug, which is about speed. I found no wrong figure, broken promise or crash.
 
