@@ -626,3 +626,19 @@ test "an overrun is a whole number from 0 to 100" with scenarios {
     expect run_command("--help").stdout.contains("--overrun PERCENT")
   })
 }
+
+test "a # inside a word is a mistake" with scenarios {
+  job = each("0 0 * * * takes=1h pinned uses=db#2,net", "0 0 * * 5#3 takes=1h pinned")
+  input = """
+    resource db 2
+    resource net 1
+    job a {job}
+    job b 0 0 * * * takes=1h pinned uses=net
+    """
+  message =
+    "spread: line 3: a # can only begin a comment, at the start of a line or after a space or tab\n"
+  with_tool(() => {
+    expect run_command("--year 2027", input: input)
+      == CommandResult { exit_code: 1, stderr: message }
+  })
+}
