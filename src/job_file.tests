@@ -108,3 +108,23 @@ test "a damaged file is read or refused, with no panic" (position: u16, new_byte
   if new_byte is some(byte) { bytes[index] = byte } else { bytes.truncate(index) }
   _ = parse(bytes.utf8_lossy()) catch e { expect 1 <= e.number <= 7 }
 }
+
+test "a # hides the rest of its line only at its start or after a blank, and is otherwise refused" {
+  // Many of this line's beginnings are good lines too, so a loss would pass unnoticed.
+  line = "job a 0 0 * * 5\ttakes=1h30m pinned\u{c}uses=db:12,net after=bills gap=1h5m"
+  at = each(0..=line.size)
+  (before, after) = (line[..at], line[at..])
+  found = outcome("{example}\n{before}#{after}{each("", " # and a#comment")}")
+  if at == 0 or before.ends_with(" ") or before.ends_with("\t") {
+    expect found == outcome("{example}\n{before}")
+  } else {
+    expect found is :refused(mistake) and mistake.number == 7 and mistake.reason.contains("a # ")
+  }
+}
+
+type Outcome = accepted(Workload) | refused(InvalidLine)
+
+fn outcome(text: Str) -> Outcome {
+  workload = parse(text) catch e { return :refused(e) }
+  :accepted(workload)
+}
