@@ -20,6 +20,7 @@ also hold when a chain moves, an early start is cured or room is left for overru
 8. Every early start in the report is real, and none is left out.
 9. Every figure in the report is for runs that take what the file says, whatever `--overrun` is.
 10. Without `--overrun`, or with 0, overruns play no part: they change no report and cost no time.
+11. All of a file outside its comments is read, or the file is refused.
 
 ## Other rules
 - A run holds its resources from its first minute until its length has passed, so another may start
@@ -60,7 +61,7 @@ also hold when a chain moves, an early start is cured or room is left for overru
 - A frequent job that keeps step with another may move by a whole number of its own intervals. It's
   then listed with that shift, though its schedule reads the same.
 - A peak can't rise even on a resource that has capacity to spare.
-- Names are case-sensitive, have no spaces, and are unique among jobs and among resources. A
+- Names are case-sensitive, have no spaces or `#`, and are unique among jobs and among resources. A
   resource's name has no comma or colon.
 - Only a file's first mistake is reported. Unknown names in `after=` are looked for once every line
   has been read, and circles after that.

@@ -59,8 +59,11 @@ capacity, and then by their time in all. Among a pileup's jobs, `poll*2` means t
 once.
 
 ## The job file
-`#` begins a comment. Declare a resource, as `resource NAME CAPACITY`, above the jobs that use it. A
-job is `job NAME`, its schedule, and these options in any order:
+`#` begins a comment at the start of a line, or after a space or tab. Any other `#` outside a comment
+is a mistake.
+
+Declare a resource, as `resource NAME CAPACITY`, above the jobs that use it. A job is `job NAME`, its
+schedule, and these options in any order:
 
 | Option | Meaning |
 |-|-|

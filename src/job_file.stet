@@ -27,7 +27,7 @@ data Reader {
 pub fn parse(text: Str) -> Workload {
   var reader = Reader {}
   for index, line in text.trim_prefix("\u{feff}").lines() {
-    reader.read_line(index + 1, line.cut('#').0.words().list()) catch e {
+    reader.read_line(index + 1, line) catch e {
       reason = match e {
         Mistake(mistake) => mistake.reason
         InvalidField(invalid) => invalid.text()
@@ -42,7 +42,16 @@ pub fn parse(text: Str) -> Workload {
   reader.workload
 }
 
-fn Reader.read_line(edit self, number: Int, words: [Str]) {
+fn without_comment(line: Str) -> Str {
+  (before, some(_)) = line.cut('#') else return line
+  if before.is_empty() or before.ends_with(" ") or before.ends_with("\t") { return before }
+  fail Mistake {
+    reason: "a # can only begin a comment, at the start of a line or after a space or tab",
+  }
+}
+
+fn Reader.read_line(edit self, number: Int, line: Str) {
+  words = without_comment(line).words().list()
   match words {
     [] => {}
     ["resource", name, capacity] => @add_resource(name, capacity)
