@@ -642,3 +642,42 @@ test "a # inside a word is a mistake" with scenarios {
       == CommandResult { exit_code: 1, stderr: message }
   })
 }
+
+test "a lone CR ends a line, and its comment" with scenarios {
+  lines = [
+    "# nightly jobs, see ticket#12\r",
+    "resource db 1\t# the main one\r",
+    "job billing 0 0 * * * takes=40m uses=db pinned #keep\r",
+    "job backup 0 0 * * * takes=1h uses=db move=2h\r",
+  ]
+  expected = """
+    2027, in UTC: 2 jobs, 730 runs
+
+    Worst pileups as scheduled:
+      resource  load    times  in all    first                 jobs
+      db        2 of 1  365    10d3h20m  Fri 2027-01-01 00:00  billing backup
+
+    Revised schedules:
+      job     was        now         shift      runs
+      backup  0 0 * * *  40 0 * * *  40m later  365
+
+    Resources:
+      resource  capacity  peak    overloaded for
+      db        1         2 -> 1  10d3h20m -> 0m
+
+    Jobs that overlap themselves: none
+
+    Worst remaining pileups: none
+
+    """
+  expect_report(lines.join(""), expected)
+}
+
+test "a mistake's line number counts CR, and CR LF once" with scenarios {
+  input = "# nightly\rresource db 1\r\n\rjob billing 0 0 * * * uses=db pinned\n"
+  message = "spread: line 4: say how long a run is, as in takes=45m\n"
+  with_tool(() => {
+    expect run_command("--year 2027", input: input)
+      == CommandResult { exit_code: 1, stderr: message }
+  })
+}
