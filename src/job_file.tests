@@ -128,3 +128,29 @@ fn outcome(text: Str) -> Outcome {
   workload = parse(text) catch e { return :refused(e) }
   :accepted(workload)
 }
+
+table LineEnd | text: Str {
+  lf          | "\n"
+  cr          | "\r"
+  cr_lf       | "\r\n"
+}
+
+type Line = job | commented_job | comment | blank
+
+test "every line is read and counted, however each one ends" (lines: List<(Line, LineEnd)>) {
+  var text = "", names = List<Text>()
+  for at, (line, end) in lines {
+    text.add(match line {
+      :job => "job j{at} 0 0 * * * takes=5m pinned"
+      :commented_job => "job j{at} 0 0 * * * takes=5m pinned # note"
+      :comment => "# note"
+      :blank => " "  // With nothing between them, CR and LF would be one line end.
+    })
+
+    text.add(end.text)
+    if line is :job | :commented_job { names.push("j{at}") }
+  }
+
+  expect parse(text).jobs.map(job => job.name) == names
+  expect outcome(text + "oops") is :refused(mistake) and mistake.number == lines.size + 1
+}
