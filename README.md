@@ -60,7 +60,7 @@ once.
 
 ## The job file
 `#` begins a comment at the start of a line, or after a space or tab. Any other `#` outside a comment
-is a mistake.
+is a mistake. A line may end with LF, CR LF or CR.
 
 Declare a resource, as `resource NAME CAPACITY`, above the jobs that use it. A job is `job NAME`, its
 schedule, and these options in any order:

@@ -26,7 +26,7 @@ data Reader {
 
 pub fn parse(text: Str) -> Workload {
   var reader = Reader {}
-  for index, line in text.trim_prefix("\u{feff}").lines() {
+  for index, line in lines_of(text) {
     reader.read_line(index + 1, line) catch e {
       reason = match e {
         Mistake(mistake) => mistake.reason
@@ -40,6 +40,11 @@ pub fn parse(text: Str) -> Workload {
   reader.find_leaders()
   reader.refuse_circles()
   reader.workload
+}
+
+// A line ends with LF, CR LF or a lone CR.
+fn lines_of(text: Str) -> List<Str> {
+  text.trim_prefix("\u{feff}").lines().flat_map(line => line.split('\r').list())
 }
 
 fn without_comment(line: Str) -> Str {
