@@ -28,3 +28,27 @@ awk 'BEGIN {
 plain=$(cost backups)
 planned=$(cost backups --overrun 10)
 expect_within 'planning for overruns' "$planned" 4 "$plain"
+
+# Prints a file of hosts that share nothing, each with a chain on these days that can't get clear.
+separate_hosts() {
+  awk -v hosts="$1" -v days="$2" 'BEGIN {
+    for (h = 0; h < hosts; h++) {
+      print "resource host" h, 1
+      print "job ping" h, "*/2 * * * * takes=1m pinned uses=host" h
+      for (s = 0; s < 4; s++) {
+        after = s ? "after=step" h "_" (s - 1) : ""
+        print "job step" h "_" s, 10 * s, 1, days, "takes=10m move=10m uses=host" h, after
+      }
+    }
+  }'
+}
+
+# However many resources there are, each should cost about the same. So five times the hosts may
+# take five times as long, and this allows twice that.
+for days in '* * *' '1,15 * mon'; do
+  separate_hosts 20 "$days" > few
+  separate_hosts 100 "$days" > many
+  few=$(cost few --overrun 10)
+  many=$(cost many --overrun 10)
+  expect_within "100 hosts on '$days'" "$many" 10 "$few"
+done
