@@ -1,9 +1,12 @@
 // Where the search has put each job so far, and the usage of each resource that follows from that.
 //
-// A Usage takes over 4 MB, so only a few are kept. Any other is worked out whenever it's needed.
+// A Usage takes over 4 MB if no two of its days are alike, so there may not be room for all. Those
+// of a job that is lifted are kept, since it's about to be weighed. Any other is worked out again.
 import big { Integer }
+import random
 import ./calendar { Calendar }
 import ./costs { Costs }
+import ./folded { Folded, kinds_of_days }
 import ./jobs { Job, Overrun, Workload, with_overrun }
 import ./load
 import ./proposal { Shift, farthest_shift }
@@ -14,28 +17,36 @@ pub type Layout {
   overrun: Overrun,
   jobs: List<Job>,  // With their schedules as they are now, and the overrun in their lengths.
   limits: Map<Text, Limits>,
+  kinds: Map<Text, List<Size>>,  // The kind of each day, for each resource.
   kept: Map<Text, Usage>,
+  spare_days: Int,  // How many more days' loads there's room to keep.
+  rng: random.Rng,
 }
 
-// Only the resources of the jobs in `moving` can be asked about. Of those, it keeps the `max_kept`
-// that most of them use. With an overrun its loads have no ceilings, since the promise about peaks
-// is for the file's lengths.
+// Only the resources of the jobs in `moving` can be asked about. With an overrun its loads have no
+// ceilings, since the promise about peaks is for the file's lengths.
 pub fn Layout.new(
   workload: Workload,
   moving: [Size],
   calendar: Calendar,
   overrun: Overrun,
-  max_kept: Size,
+  max_kept_days: Size,
 ) -> Layout {
-  var users = Map<Text, Int>()
-  for index in moving {
-    for name, _ in workload.jobs[index].uses { users.increment(name) }
+  needed = Set.of(moving.flat_map(index => workload.jobs[index].uses.keys()))
+  jobs = workload.jobs.map(job => Job { ..job, length: with_overrun(job.length, overrun) })
+  var layout = Layout {
+    calendar,
+    overrun,
+    jobs,
+    limits: Map(),
+    kinds: Map(),
+    kept: Map(),
+    spare_days: max_kept_days,
+    rng: random.new(0),
   }
 
-  jobs = workload.jobs.map(job => Job { ..job, length: with_overrun(job.length, overrun) })
-  var layout = Layout { calendar, overrun, jobs, limits: Map(), kept: Map() }
-  needed = workload.resources.filter(resource => users.has(resource.name))
-  for resource in needed.sorted_by(resource => -users[resource.name]) {
+  for resource in workload.resources {
+    if not needed.has(resource.name) { continue }
     loads = layout.loads(resource.name)
     limits = if overrun == 0 {
       Limits(resource.capacity, loads, farthest_shift)
@@ -44,9 +55,8 @@ pub fn Layout.new(
     }
 
     layout.limits[resource.name] = limits
-    if layout.kept.size < max_kept {
-      layout.kept[resource.name] = Usage(limits, loads, farthest_shift)
-    }
+    layout.kinds[resource.name] = kinds_of_days(jobs, resource.name, calendar)
+    layout.keep(resource.name, layout.usage_of(resource.name, loads))
   }
 
   layout
@@ -56,8 +66,22 @@ fn Layout.loads(self, resource: Str) -> List<Int> {
   load.timeline_with_margin(@jobs, resource, @calendar, farthest_shift)
 }
 
-fn Layout.work_out(self, resource: Str) -> Usage {
-  Usage(@limits[resource], @loads(resource), farthest_shift)
+fn Layout.usage_of(self, resource: Str, loads: [Int]) -> Usage {
+  Usage(@limits[resource], Folded(loads, @kinds[resource]), farthest_shift)
+}
+
+fn Layout.work_out(self, resource: Str) -> Usage { @usage_of(resource, @loads(resource)) }
+
+// It makes room by dropping others at random. The search goes round the jobs, so the oldest would
+// be the next that's needed.
+fn Layout.keep(edit self, resource: Str, take usage: Usage) {
+  @spare_days -= usage.days_held()
+  while @spare_days < 0 and @rng.choice(@kept.keys()) is some(other) {
+    @spare_days += @kept[other].days_held()
+    @kept.swap_remove(other)
+  }
+
+  @kept[resource] = usage
 }
 
 fn Layout.with_usage<R: Owned>(self, resource: Str, look: fn(Usage) -> R) -> R {
@@ -96,7 +120,11 @@ pub fn Layout.costs(self, job: Job, spans: [Span], shifts: [Int], denominator: I
 // Takes away a job, whose runs are `spans` moved by `shift`.
 pub fn Layout.lift(edit self, index: Size, spans: [Span], shift: Int) {
   for name, amount in replace(edit @jobs[index].uses, Map()) {
-    if edit @kept.get(name) is some(usage) { usage.add(spans, shift, -amount) }
+    if edit @kept.get(name) is some(usage) {
+      usage.add(spans, shift, -amount)
+    } else {
+      @keep(name, @work_out(name))
+    }
   }
 }
 

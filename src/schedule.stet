@@ -154,6 +154,17 @@ fn Schedule.times_of_day(self) -> List<Int> {
   times
 }
 
+// Of the days on which one of its runs could start from `from` up to `to`, returns whether it runs
+// on each. Two such stretches that are whole days apart have the same starts if these are the same.
+pub fn Schedule.days_run(self, calendar: Calendar, from: Int, to: Int) -> List<Bool> {
+  (hours, minutes) = (@hours.values[..], @minutes.values[..])
+  first_time = hours[0] * 60 + minutes[0]
+  last_time = hours[hours.size - 1] * 60 + minutes[minutes.size - 1]
+  first = calendar.days.partition_point(day => day.start + last_time < from)
+  end = calendar.days.partition_point(day => day.start + first_time < to)
+  calendar.days[first..end].map(day => @runs_on(day))
+}
+
 pub spec fn is_rising(minutes: [Int]) -> Bool {
   every later in 0..minutes.size {
     every earlier in 0..later { minutes[earlier] < minutes[later] }

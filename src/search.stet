@@ -13,8 +13,8 @@ import ./proposal { Proposal, Reach, farthest_shift }
 // By this many rounds there's little left to gain.
 const max_rounds = 20
 
-// This many take under 300 MB. More resources make the search slower, and no larger.
-const max_kept_usages = 64
+// This many days' loads take under 300 MB. More make the search slower, and no larger.
+const max_kept_days = 24_000
 
 // Groups are slower to move than single jobs, so they wait until those have settled, or this long.
 const rounds_per_group_move = 5
@@ -28,7 +28,7 @@ const effort_per_round = 2_000_000
 pub fn propose(workload: Workload, calendar: Calendar, overrun: Overrun = 0) -> Proposal {
   claim identical(result.before, workload) and result.calendar == calendar
 
-  Proposal.checked(workload, find_shifts(workload, calendar, overrun, max_kept_usages), calendar)
+  Proposal.checked(workload, find_shifts(workload, calendar, overrun, max_kept_days), calendar)
     else panic("the search broke a promise")
 }
 

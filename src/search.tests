@@ -243,8 +243,8 @@ test "a job takes the smallest of the shifts that add exactly the least strain" 
 
 test "the shifts don't depend on how many usages are kept" (jobs: SampleJobs, year: SampleYear) {
   (workload, calendar) = (job_file.parse(file_of(jobs)), Calendar.of(year.number))
-  with_all_kept = find_shifts(workload, calendar, 0, capacities.size)
-  for max_kept in 0..capacities.size {
+  with_all_kept = find_shifts(workload, calendar, 0, max_kept_days)
+  for max_kept in [0, 20] {
     expect find_shifts(workload, calendar, 0, max_kept) == with_all_kept
   }
 }
@@ -253,10 +253,11 @@ test "nor do they with an overrun" (jobs: SampleJobs, order: SampleOrder, overru
   set_time_limit(120s)
   (workload, calendar) = (job_file.parse(file_of(jobs, order)), Calendar.of(2027))
   expect find_shifts(workload, calendar, overrun, 2)
-    == find_shifts(workload, calendar, overrun, 2 * capacities.size)
+    == find_shifts(workload, calendar, overrun, max_kept_days)
 }
 
-// A year of one resource's loads takes over 4 MB, so this is too little for a hundred of them.
+// A year of one resource's loads takes over 4 MB, if a run that lasts all year makes each day its
+// own kind. So this is too little for a hundred of them.
 const memory_limit = 350 << 20
 
 test "a resource for each of many hosts doesn't fill the memory" {
@@ -264,7 +265,8 @@ test "a resource for each of many hosts doesn't fill the memory" {
   overrun = each(0, 20)
   var text = ""
   for host in 0..100 {
-    text.add("resource host{host} 1\n")
+    text.add("resource host{host} 2\n")
+    text.add("job lease{host} 0 0 1 1 * takes=365d uses=host{host} pinned\n")
     text.add("job backup{host} 0 0 * * * takes=30m uses=host{host} pinned\n")
     text.add("job logs{host} 0 0 * * * takes=5m uses=host{host} move=5m\n")
   }
@@ -273,7 +275,7 @@ test "a resource for each of many hosts doesn't fill the memory" {
     propose(job_file.parse(text), Calendar.of(2027), overrun).shifts
   })
 
-  expect shifts.chunks(2).all(pair => pair == [0, -5])
+  expect shifts.chunks(3).all(host => host == [0, 0, -5])
 }
 
 fn strain(loads: [Int], capacity: Int) -> F64 {

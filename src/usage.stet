@@ -5,6 +5,7 @@
 // Squaring makes two small overloads better than one large one.
 import big { Integer }
 import ./calendar { minutes_per_day }
+import ./folded { Folded }
 import ./load { Margin }
 
 // From `from` up to but not including `to`, this many of a job's runs are going.
@@ -44,29 +45,48 @@ pub fn Limits.without_ceilings(capacity: Int) -> Limits {
 
 pub type Usage {
   pub readonly limits: Limits,
-  loads: List<Int>,  // At each minute of the year, and of a margin on each side of it.
+  loads: Folded,  // At each minute of the year, and of a margin on each side of it.
   margin: Margin,
   year_length: Size,
 }
 
-pub fn Usage.new(limits: Limits, take loads: List<Int>, margin: Margin) -> Usage {
+pub fn Usage.new(limits: Limits, take loads: Folded, margin: Margin) -> Usage {
   year_length = loads.size - 2 * margin
   Usage { limits, loads, margin, year_length }
 }
 
+// How many days' loads it holds in memory.
+pub fn Usage.days_held(self) -> Size { @loads.first_days.size }
+
 // Adds a job's runs, or with a negative amount takes them away.
 pub fn Usage.add(edit self, spans: [Span], shift: Int, amount: Int) {
-  for span in spans {
-    (from, to) = @indexes(span, shift, 0, @loads.size)
-    for edit each_load in @loads[from..to] { each_load += span.runs * amount }
+  for kind in 0..@days_held() {
+    (low, high) = @first_day_of(kind)
+    for span in touching(spans, low - @margin - shift, high - @margin - shift) {
+      (from, to) = @indexes(span, shift, low, high)
+      @loads.add(from, to, span.runs * amount)
+    }
   }
+}
+
+// Returns where in `loads` the first day of a kind begins and ends.
+fn Usage.first_day_of(self, kind: Size) -> (Int, Int) {
+  low = @loads.first_days[kind] * minutes_per_day
+  (low, min(low + minutes_per_day, @loads.size))
+}
+
+// Returns the spans that have a minute from `from` up to `to`.
+fn touching(spans: [Span], from: Int, to: Int) -> [Span] {
+  spans[
+    spans.partition_point(span => span.to <= from)..spans.partition_point(span => span.from < to)
+  ]
 }
 
 // Whether the spans meet an overload within the year.
 pub fn Usage.is_overloaded_during(self, spans: [Span], shift: Int) -> Bool {
   spans.any(span => {
     (from, to) = @indexes(span, shift, @margin, @margin + @year_length)
-    @loads[from..to].any(each_load => each_load > @limits.capacity)
+    @loads.is_ever_above(@limits.capacity, from, to)
   })
 }
 
@@ -105,8 +125,7 @@ fn above_baseline(count: i128) -> Integer {
 }
 
 fn clipped(spans: [Span], from: Int, to: Int) -> List<Span> {
-  spans
-    .filter(span => span.from < to and from < span.to)
+  touching(spans, from, to)
     .map(span => Span { ..span, from: max(span.from, from), to: min(span.to, to) })
 }
 
@@ -143,16 +162,17 @@ fn Usage.repeats(self, spans: [Span], shifts: [Int]) -> List<Repeat> {
   by_time_of_day.join([])
 }
 
-// Whether two spans, in order, meet the same loads at all of these shifts. They also have to stay
-// within the year or within one margin, since those are counted apart.
+// Whether two spans, in order and at one time of day, meet the same loads at all of these shifts.
+// They also have to stay within the year or within one margin, since those are counted apart.
 fn Usage.are_alike(self, a: Span, b: Span, earliest: Int, latest: Int) -> Bool {
   (from, to) = (@margin + earliest, @margin + latest)
   borders = [0, @margin, @margin + @year_length, @loads.size]
   a.runs == b.runs
+    and a.to - a.from == b.to - b.from
     and any at in 0..3 {
       borders[at] <= a.from + from and b.to + to <= borders[at + 1]
     }
-    and @loads[a.from + from..a.to + to] == @loads[b.from + from..b.to + to]
+    and @loads.repeats_after((b.from - a.from) / minutes_per_day, a.from + from, a.to + to)
 }
 
 // Each harm is added to `start`. `shifts` has to be in order.

@@ -21,6 +21,10 @@ fn added_strain(before: [Int], after: [Int], from: Int, capacity: Int) -> Int {
 
 fn peak(loads: [Int]) -> Int { loads.max() else panic("there are minutes") }
 
+fn unfolded(loads: [Int]) -> Folded {
+  Folded(loads, List.filled_by(loads.size.ceil_div(1440), day => Size(day)))
+}
+
 // The year has 11 minutes, and a margin of 2 on each side.
 test "costs and loads are what adding each run a minute at a time gives" (
   background: [Small; 13],
@@ -35,9 +39,9 @@ test "costs and loads are what adding each run a minute at a time gives" (
   loads = small[..12] + [9, small[12], last_load + 6]
   limits = Limits(capacity, loads, 2)
   (spans, shifts) = (spans_of(rising(starts), length), rising(offsets))
-  costs = Usage(limits, loads, 2).costs(spans, shifts, amount)
+  costs = Usage(limits, unfolded(loads), 2).costs(spans, shifts, amount)
   for at, shift in shifts {
-    var expected = copy loads, usage = Usage(limits, loads, 2)
+    var expected = copy loads, usage = Usage(limits, unfolded(loads), 2)
     var meets_overload = false
     for start in rising(starts) {
       for minute in max(start + shift, -2)..min(start + shift + length, 13) {
@@ -55,13 +59,13 @@ test "costs and loads are what adding each run a minute at a time gives" (
     expect costs[at] == if raises_peak { none } else { Integer.from_int(added) }
     expect usage.is_overloaded_during(spans, shift) == meets_overload
     usage.add(spans, shift, amount)
-    expect usage.loads == expected
+    expect usage.loads == unfolded(expected)
   }
 }
 
 test "a leap year of twice the largest load has its exact strain" {
   (length, load) = (366 * 1440, 1 << 54)
-  usage = Usage(Limits.without_ceilings(1), List.filled(length + 4, 0), 2)
+  usage = Usage(Limits.without_ceilings(1), unfolded(List.filled(length + 4, 0)), 2)
   exact = Integer.from_int(load - 1).pow(2).mul_int(length)
   expect usage.costs([Span { from: -9, to: length + 9, runs: 2 }], [-2, -1, 0, 2], load / 2)
     .all(cost => cost == exact)
@@ -80,7 +84,7 @@ test "folding the days that are alike changes no cost" (
 ) {
   var loads = List.filled_by(12 * 1440, at => Int(day[at % 5]))
   loads[2 * odd_day * 1440 + odd_minute] += odd_load
-  usage = Usage(Limits(capacity, loads, 3 * 1440), loads, 3 * 1440)
+  usage = Usage(Limits(capacity, loads, 3 * 1440), unfolded(loads), 3 * 1440)
   times = rising(starts.map(start => Offset(start)))
   all_starts =
     List.filled_by(14, at => times.map(time => (at - 4) * 1440 + time - 3)).flat_map(each => each)
