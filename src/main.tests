@@ -681,3 +681,112 @@ test "a mistake's line number counts CR, and CR LF once" with scenarios {
       == CommandResult { exit_code: 1, stderr: message }
   })
 }
+
+// Writes a line for each number from 1 to 12, which takes the place of `NN`.
+fn twelve(line: Str) -> Text {
+  List.filled_by(12, at => line.replace("NN", "{at + 1}".pad_end(2))).join("\n")
+}
+
+const twelve_reports = """
+  job rates 0 0 * * * takes=30m move=+2h
+  {twelve("job reportNN 30 0 * * * takes=10m move=+2h after=orders,rates")}
+  """
+
+const twelve_reports_pushed = """
+  Revised schedules:
+    job       was         now         shift     runs
+    orders    0 0 * * *   0 1 * * *   1h later  365
+  {twelve("  reportNN  30 0 * * *  30 1 * * *  1h later  365")}
+  """
+
+test "a job pushes twelve that also come after another" with scenarios {
+  input = """
+    resource db 1
+    job billing 0 0 * * * takes=1h uses=db pinned
+    job orders 0 0 * * * takes=30m uses=db move=+2h
+    {twelve_reports}
+    """
+  expected = """
+    2027, in UTC: 15 jobs, 5,475 runs
+
+    Worst pileups as scheduled:
+      resource  load    times  in all    first                 jobs
+      db        2 of 1  365    7d14h30m  Fri 2027-01-01 00:00  billing orders
+
+    {twelve_reports_pushed}
+
+    Resources:
+      resource  capacity  peak    overloaded for
+      db        1         2 -> 1  7d14h30m -> 0m
+
+    Jobs that start too early: none
+
+    Jobs that overlap themselves: none
+
+    Worst remaining pileups: none
+
+    """
+  expect_report(input, expected)
+}
+
+test "a cure pushes twelve jobs that also come after another" with scenarios {
+  input = """
+    job billing 0 0 * * * takes=1h pinned
+    job orders 0 0 * * * takes=30m move=+2h after=billing
+    {twelve_reports}
+    """
+  expected = """
+    2027, in UTC: 15 jobs, 5,475 runs
+
+    Worst pileups as scheduled: none
+
+    {twelve_reports_pushed}
+
+    Resources: none
+
+    Jobs that start too early:
+      job     after    by up to  times
+      orders  billing  1h -> 0m  365 -> 0
+
+    Jobs that overlap themselves: none
+
+    Worst remaining pileups: none
+
+    """
+  expect_report(input, expected)
+}
+
+test "a job pushes twelve earlier that also come before another" with scenarios {
+  steps = List.filled_by(12, at => "step{at + 1}").join(",")
+  input = """
+    resource db 1
+    job billing 0 3 * * * takes=1h uses=db pinned
+    {twelve("job stepNN 30 2 * * * takes=30m move=2h")}
+    job load 0 3 * * * takes=30m uses=db move=-2h after={steps}
+    job mail 0 3 * * * takes=5m move=2h after={steps}
+    """
+  expected = """
+    2027, in UTC: 15 jobs, 5,475 runs
+
+    Worst pileups as scheduled:
+      resource  load    times  in all    first                 jobs
+      db        2 of 1  365    7d14h30m  Fri 2027-01-01 03:00  billing load
+
+    Revised schedules:
+      job     was         now         shift        runs
+    {twelve("  stepNN  30 2 * * *  0 2 * * *   30m earlier  365")}
+      load    0 3 * * *   30 2 * * *  30m earlier  365
+
+    Resources:
+      resource  capacity  peak    overloaded for
+      db        1         2 -> 1  7d14h30m -> 0m
+
+    Jobs that start too early: none
+
+    Jobs that overlap themselves: none
+
+    Worst remaining pileups: none
+
+    """
+  expect_report(input, expected)
+}
