@@ -21,6 +21,8 @@ also hold when a chain moves, an early start is cured or room is left for overru
 9. Every figure in the report is for runs that take what the file says, whatever `--overrun` is.
 10. Without `--overrun`, or with 0, overruns play no part: they change no report and cost no time.
 11. All of a file outside its comments is read, or the file is refused.
+12. No proposal stops short of a gain that one move and its pushes would make, unless the search has
+    used up its rounds.
 
 ## Other rules
 - A run holds its resources from its first minute until its length has passed, so another may start
@@ -49,7 +51,11 @@ also hold when a chain moves, an early start is cured or room is left for overru
   they can't reach zero, and even if overloads grow longer.
 - Then it lowers the square of each overload, as a share of capacity, summed over all minutes and
   resources. So it may trade a short, tall pileup for longer, lower ones. Of equally good shifts it
-  takes the smallest, and then the later. It goes over the jobs at most 20 times for each of the two.
+  takes the smallest, and then the later. It goes over the jobs at most 20 times for each of the two,
+  and then at most 20 times more to try each move with its pushes.
+- A pushed job goes the same way as the job that moves, until it's no more too early than it is at
+  that point in the search, or than it was in the file. Both are tried. It goes on past a shift that
+  isn't offered, or that would raise a peak with jobs that are pinned or that no links join it to.
 - With `--overrun`, the overloads that it lowers are those of the longer runs alone. One that needs an
   overrun weighs as much as one that doesn't, so the report's overloaded time may grow.
 - Rule 4 is about the file's lengths. No room is made for an overrun by raising such a peak, but the

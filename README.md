@@ -86,7 +86,9 @@ directly or through others, and one with a comma in its name can't be named.
 
 No proposal makes a run follow a different run, or makes it more too early. The search first lowers
 the minutes too early, even if overloads grow longer, and then relieves overloads. For either, a job
-may push those after it later or those before it earlier, each within its own allowance.
+may push those after it later or those before it earlier, each within its own allowance. Wherever one
+move and the pushes that it needs would improve the proposal, it's made, however many jobs it pushes,
+unless the search has used up its rounds.
 
 If any job has `after=`, the report has this section below Resources. It gives the most that a run is
 too early and how many are, before and after. `--top` doesn't shorten it.

@@ -33,7 +33,9 @@ data Outlook { shift: Int, later: Score, bound: Score }
 pub fn move_together(edit plan: Plan, jobs: [Size], goal: Goal, effort: Int) -> Bool {
   if goal is :cure and jobs.all(job => plan.present_early(job) == 0) { return true }
 
-  group = Group(plan, jobs, goal)
+  // If all of them run every day, a step of more than a day would mostly repeat a shorter one.
+  is_daily = jobs.all(job => plan.jobs[job].schedule.runs_every_day())
+  group = Group(plan, jobs, goal, if is_daily { minutes_per_day } else { none })
   var best_shifts = jobs.map(job => plan.shifts[job]), best = lift_group(edit plan, group)
   outlooks = find_outlooks(plan, group, best)
   var leads = copy outlooks[0]
@@ -51,9 +53,38 @@ pub fn move_together(edit plan: Plan, jobs: [Size], goal: Goal, effort: Int) -> 
   not leads.any(lead => lead.bound.beats(best))
 }
 
-fn Group.new(plan: Plan, jobs: [Size], goal: Goal) -> Group {
-  // If all of them run every day, a step of more than a day would mostly repeat a shorter one.
-  is_daily = jobs.all(job => plan.jobs[job].schedule.runs_every_day())
+// Some jobs' score, and each one's shifts that might be part of bettering it, in order.
+pub data Prospects { present: Score, open: Map<Size, List<Int>> }
+
+// Returns none if the jobs can't be placed better. Each but the first has to be linked to one
+// before it.
+pub fn prospects(edit plan: Plan, jobs: [Size], goal: Goal) -> Prospects? {
+  if goal is :cure and jobs.all(job => plan.present_early(job) == 0) { return none }
+
+  group = Group(plan, jobs, goal, none)
+  present = lift_group(edit plan, group)
+  outlooks = find_outlooks(plan, group, present)
+  put_back(edit plan, group)
+  if outlooks[0].is_empty() { return none }
+  open = Map.of(jobs, job => (job, outlooks[group.positions[job]].map(each => each.shift)))
+  Prospects { present, open }
+}
+
+// Returns the score of the jobs where they are.
+pub fn score_of(edit plan: Plan, jobs: [Size], goal: Goal) -> Score {
+  group = Group(plan, jobs, goal, 0)
+  score = lift_group(edit plan, group)
+  put_back(edit plan, group)
+  score
+}
+
+fn put_back(edit plan: Plan, group: Group) {
+  for member in group.members {
+    plan.place(member.job, member.spans, plan.shifts[member.job])
+  }
+}
+
+fn Group.new(plan: Plan, jobs: [Size], goal: Goal, longest_step: Int?) -> Group {
   positions = Map.of_pairs(List.filled_by(jobs.size, at => (jobs[at], Size(at))))
   var members = List<Member>()
   for at, job in jobs {
@@ -62,18 +93,13 @@ fn Group.new(plan: Plan, jobs: [Size], goal: Goal) -> Group {
       plan.links[job].filter(link => positions.get(link.other(job)) is some(other) and other < at)
     last_pusher = inward.map(link => positions[link.other(job)]).max()
     choices = plan.choices[job].all.filter(
-      shift => not is_daily or (shift - plan.shifts[job]).abs() <= minutes_per_day
+      shift => not (longest_step is some(step) and (shift - plan.shifts[job]).abs() > step)
     )
     spans = plan.spans(job)
     members.push(Member { job, choices, spans, outside, settled: outside + inward, last_pusher })
   }
 
-  Group {
-    members,
-    positions,
-    goal,
-    denominator: plan.layout.denominator(jobs.map(job => plan.jobs[job])),
-  }
+  Group { members, positions, goal, denominator: plan.denominator(jobs) }
 }
 
 // Returns the score that the group had.

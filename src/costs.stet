@@ -11,6 +11,13 @@ pub fn denominator_for(capacities: [Int]) -> Integer {
   product
 }
 
+// Returns what a resource's strain is multiplied by, to make it a numerator.
+pub fn weight_of(capacity: Int, denominator: Integer) -> Integer {
+  division =
+    denominator.div_rem_floor(Integer.from_int(capacity).pow(2)) else panic("a capacity isn't 0")
+  division.quotient
+}
+
 pub type Costs {
   pub readonly numerators: List<Integer?>,  // There's none for a shift that would raise a peak.
   denominator: Integer,
@@ -24,12 +31,11 @@ pub fn Costs.new(shift_count: Size, denominator: Integer) -> Costs {
 pub fn Costs.add(edit self, strains: [Integer?], capacity: Int) {
   require strains.size == @numerators.size
 
-  division =
-    @denominator.div_rem_floor(Integer.from_int(capacity).pow(2)) else panic("a capacity isn't 0")
+  weight = weight_of(capacity, @denominator)
   for at, strain in strains {
     if strain is some(more) and more.is_zero() { continue }
     @numerators[at] = match (@numerators[at], strain) {
-      (some(sum), some(more)) => sum.add(more.mul(division.quotient))
+      (some(sum), some(more)) => sum.add(more.mul(weight))
       else => none
     }
   }

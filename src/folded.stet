@@ -64,7 +64,7 @@ pub inline fn Folded.get(self, minute: Int) -> Int? {
 }
 
 // Returns the loads from `from` up to `to`, or up to the day's end if that comes first.
-fn Folded.stretch(self, from: Size, to: Size) -> [Int] {
+pub fn Folded.stretch(self, from: Size, to: Size) -> [Int] {
   @loads[@position(from)..][..min(to - from, minutes_per_day - from % minutes_per_day)]
 }
 

@@ -14,6 +14,19 @@ pub fn find(links: [List<Frozen<Link>>], can_move: [Bool]) -> List<List<Size>> {
   Set.of(later + earlier).keys()
 }
 
+// Returns the *families*: the jobs that `can_move`, with all those that links join them to. In a
+// family, each job but the first is linked to one before it.
+pub fn families(links: [List<Frozen<Link>>], can_move: [Bool]) -> List<List<Size>> {
+  linked = pushes(links, can_move, (_, _) => true)
+  var all = List<List<Size>>(), is_seen = List.filled(links.size, false)
+  for first in 0..links.size {
+    if not can_move[first] or is_seen[first] { continue }
+    all.push(linked.mark_reached(edit is_seen, [first], (_, _) => true).map(job => Size(job)))
+  }
+
+  all
+}
+
 fn pushes(
   links: [List<Frozen<Link>>],
   can_move: [Bool],

@@ -15,7 +15,8 @@ import ./usage { Limits, Span, Usage, spans_of }
 pub type Layout {
   pub readonly calendar: Calendar,
   overrun: Overrun,
-  jobs: List<Job>,  // With their schedules as they are now, and the overrun in their lengths.
+  jobs: List<Job>,     // As they were first scheduled, with the overrun in their lengths.
+  shifts: List<Int?>,  // There's none for a job that is lifted.
   limits: Map<Text, Limits>,
   kinds: Map<Text, List<Size>>,  // The kind of each day, for each resource.
   kept: Map<Text, Usage>,
@@ -38,6 +39,7 @@ pub fn Layout.new(
     calendar,
     overrun,
     jobs,
+    shifts: List.filled(jobs.size, some(0)),
     limits: Map(),
     kinds: Map(),
     kept: Map(),
@@ -63,7 +65,15 @@ pub fn Layout.new(
 }
 
 fn Layout.loads(self, resource: Str) -> List<Int> {
-  load.timeline_with_margin(@jobs, resource, @calendar, farthest_shift)
+  var users = List<Job>()
+  for at, job in @jobs {
+    if job.uses.has(resource) and @shifts[at] is some(shift) {
+      schedule = job.schedule.shifted(shift) else panic("every choice can be written as a schedule")
+      users.push(Job { ..job, schedule })
+    }
+  }
+
+  load.timeline_with_margin(users, resource, @calendar, farthest_shift)
 }
 
 fn Layout.usage_of(self, resource: Str, loads: [Int]) -> Usage {
@@ -117,9 +127,10 @@ pub fn Layout.costs(self, job: Job, spans: [Span], shifts: [Int], denominator: I
   total
 }
 
-// Takes away a job, whose runs are `spans` moved by `shift`.
-pub fn Layout.lift(edit self, index: Size, spans: [Span], shift: Int) {
-  for name, amount in replace(edit @jobs[index].uses, Map()) {
+// Takes away a job. `spans` are its runs as it was first scheduled.
+pub fn Layout.lift(edit self, index: Size, spans: [Span]) {
+  shift = @shifts[index].take() else panic("a job is only lifted once")
+  for name, amount in copy @jobs[index].uses {
     if edit @kept.get(name) is some(usage) {
       usage.add(spans, shift, -amount)
     } else {
@@ -128,11 +139,39 @@ pub fn Layout.lift(edit self, index: Size, spans: [Span], shift: Int) {
   }
 }
 
-// Puts back a job that was lifted. `job` and `spans` are as it was first scheduled.
-pub fn Layout.place(edit self, index: Size, job: Job, spans: [Span], shift: Int) {
-  schedule = job.schedule.shifted(shift) else panic("every choice can be written as a schedule")
-  @jobs[index] = Job { ..job, schedule, length: with_overrun(job.length, @overrun) }
-  for name, amount in job.uses {
+// Puts back a job that was lifted.
+pub fn Layout.place(edit self, index: Size, spans: [Span], shift: Int) {
+  @shifts[index] = shift
+  for name, amount in @jobs[index].uses {
     if edit @kept.get(name) is some(usage) { usage.add(spans, shift, amount) }
   }
+}
+
+// What some slides have added to each resource's strain in the year, and to the minutes above a
+// ceiling.
+pub data Slides { strains: Map<Text, i128> = Map(), breaches: Int = 0 }
+
+// Moves a job that isn't lifted, and counts that in `slides`.
+pub fn Layout.slide(edit self, index: Size, job: Job, spans: [Span], to: Int, edit slides: Slides) {
+  from = @shifts[index] else panic("the job isn't lifted")
+  if from == to { return }
+  for name, amount in job.uses {
+    if not @kept.has(name) { @keep(name, @work_out(name)) }
+    slide = @kept[name].slide(spans, from, to, amount)
+    if slide.strain != 0 { slides.strains.get_or_insert(name, 0) += slide.strain }
+    slides.breaches += slide.breaches
+  }
+
+  @shifts[index] = to
+}
+
+// Returns the strain that the slides have added, as a numerator.
+pub fn Layout.weigh(self, slides: Slides, denominator: Integer) -> Integer {
+  var total = Integer.from_int(0)
+  for name, strain in slides.strains {
+    total =
+      total.add(Integer.from_i128(strain).mul(costs.weight_of(@limits[name].capacity, denominator)))
+  }
+
+  total
 }

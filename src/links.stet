@@ -13,6 +13,10 @@ pub data Lags { least: Int = -largest_lag, most: Int = largest_lag }
 
 fn Lags.has(self, lag: Int) -> Bool { @least <= lag <= @most }
 
+fn Lags.shared_with(self, other: Lags) -> Lags {
+  Lags { least: max(@least, other.least), most: min(@most, other.most) }
+}
+
 // `shortfall` is the lag at which it's just in time. That's negative if it has time to spare.
 data Run { start: Int, shortfall: Int, lags: Lags }
 
@@ -22,6 +26,7 @@ pub type Link {
   pub readonly lags: Lags,  // For all the runs that start in the year as scheduled.
   early_by_lag: List<Int>,  // Their minutes too early, at each lag from 0 until there are none.
   edge_runs: List<Run>,     // Those that a shift could carry into the year or out of it.
+  tight_runs: List<Run>,    // Those of them that allow fewer lags than the year's runs do.
   year_length: Int,
 }
 
@@ -30,12 +35,18 @@ pub fn Link.new(jobs: [Job], job: Size, leader: Size, reach: Reach, calendar: Ca
   for run in runs_of(jobs[job], jobs[leader], reach, calendar) {
     if run.start < reach or run.start >= calendar.length - reach { edge_runs.push(run) }
     if not (0 <= run.start < calendar.length) { continue }
-    lags = Lags { least: max(lags.least, run.lags.least), most: min(lags.most, run.lags.most) }
+    lags = lags.shared_with(run.lags)
     if run.shortfall > 0 { shortfalls.push(run.shortfall) }
   }
 
+  // If every day is the same, each run that comes into the year stands for one that leaves.
+  if jobs[job].schedule.runs_every_day() and jobs[leader].schedule.runs_every_day() {
+    edge_runs = []
+  }
+
+  tight_runs = edge_runs.filter(run => lags.shared_with(run.lags) != lags)
   early_by_lag = minutes_left(shortfalls.sorted(), lags.most)
-  Link { job, leader, lags, early_by_lag, edge_runs, year_length: calendar.length }
+  Link { job, leader, lags, early_by_lag, edge_runs, tight_runs, year_length: calendar.length }
 }
 
 fn runs_of(job: Job, leader: Job, reach: Reach, calendar: Calendar) -> List<Run> {
@@ -75,14 +86,20 @@ pub fn Link.early_at_lag(self, lag: Int) -> Int? {
 pub fn Link.minutes_early(self, shift: Int, leader_shift: Int) -> Int? {
   lag = shift - leader_shift
   early = try @early_at_lag(lag)
-  var gained = 0
-  for run in @edge_runs {
-    (was_in, is_in) = (0 <= run.start < @year_length, 0 <= run.start + shift < @year_length)
-    if is_in and not run.lags.has(lag) { return none }
-    gained += (Int(is_in) - Int(was_in)) * max(run.shortfall - lag, 0)
-  }
-
+  if @edge_runs.is_empty() { return early }
+  (at_start, at_end) = (@runs_crossing(0, shift), @runs_crossing(@year_length, shift))
+  (coming, leaving) = if shift > 0 { (at_start, at_end) } else { (at_end, at_start) }
+  if not coming.all(run => run.lags.has(lag)) { return none }
+  gained =
+    coming.sum(run => max(run.shortfall - lag, 0)) - leaving.sum(run => max(run.shortfall - lag, 0))
   early + max(gained, 0)
+}
+
+// Returns the runs that a shift carries over one end of the year.
+fn Link.runs_crossing(self, end: Int, shift: Int) -> [Run] {
+  from = @edge_runs.partition_point(run => run.start < min(end, end - shift))
+  to = @edge_runs.partition_point(run => run.start < max(end, end - shift))
+  @edge_runs[from..to]
 }
 
 // Returns each job's links, both to its leaders and to the jobs that come after it.
@@ -114,16 +131,36 @@ pub fn Link.range_of_other(self, job: Size, shift: Int) -> (Int, Int) {
   }
 }
 
+// If one of its jobs takes `shift`, returns 1 if the other has to go later than `other_shift`, -1
+// if it has to go earlier, and otherwise 0. No run may be more too early than it is at `cured_lag`.
+pub inline fn Link.push_on_other(
+  self,
+  job: Size,
+  shift: Int,
+  other_shift: Int,
+  cured_lag: Int,
+) -> Int {
+  (own, leaders) = if job == @job { (shift, other_shift) } else { (other_shift, shift) }
+  var lags = @lags
+  if not @early_by_lag.is_empty() { lags.least = min(cured_lag, @early_by_lag.size) }
+  for run in @tight_runs {
+    if 0 <= run.start + own < @year_length { lags = lags.shared_with(run.lags) }
+  }
+
+  needs_more = Int(own - leaders < lags.least) - Int(own - leaders > lags.most)
+  if job == @job { -needs_more } else { needs_more }
+}
+
+// Returns its minutes too early if one of its jobs takes `shift`, and the other `other_shift`.
+pub fn Link.early_with(self, job: Size, shift: Int, other_shift: Int) -> Int? {
+  if job == @job { @minutes_early(shift, other_shift) } else { @minutes_early(other_shift, shift) }
+}
+
 // Returns the minutes too early on a job's links if it took `shift`, with the others at `shifts`.
 pub fn minutes_early(links: [Frozen<Link>], job: Size, shift: Int, shifts: [Int]) -> Int? {
   var total = 0
   for link in links {
-    other = shifts[link.other(job)]
-    total += try if job == link.job {
-      link.minutes_early(shift, other)
-    } else {
-      link.minutes_early(other, shift)
-    }
+    total += try link.early_with(job, shift, shifts[link.other(job)])
   }
 
   total

@@ -19,6 +19,14 @@ test "a run that is pushed out of the year is still too early, and one that come
   expect link_of("0 23 * * thu takes=1h", "0 23 * * *").minutes_early(59, 59) == 52 * 60
 }
 
+test "a run that comes into the year may need a push that the year's runs don't" {
+  // They only run on the same day on December 31, 2026, which is a Thursday.
+  link = link_of("0 23 31 12 * takes=30m", "30 23 * * thu")
+  expect link.push_on_other(0, 60, 29, 0) == 0
+  expect link.push_on_other(0, 60, 30, 0) == 1
+  expect link.push_on_other(0, 60, 60, 0) == 0
+}
+
 type AnyShift = Int where -farthest_shift / 2 <= it <= farthest_shift / 2
 type SmallLag = Int where -70 <= it <= 70
 
@@ -51,4 +59,8 @@ test "a link allows the shifts that the model does, and counts the same minutes"
   )
   expect link.minutes_early(shift, shift - lag)
     == if is_kept { max(of_old_runs, of_new_runs) } else { none }
+
+  // A lag of 0 is always allowed, so either job is pushed toward it.
+  expect link.push_on_other(1, shift, shift - lag, 0) == if is_kept { 0 } else { lag.sign() }
+  expect link.push_on_other(0, shift - lag, shift, 0) == if is_kept { 0 } else { -lag.sign() }
 }

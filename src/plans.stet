@@ -2,9 +2,10 @@
 import big { Integer }
 import ./costs { Costs }
 import ./jobs { Job }
-import ./layout { Layout }
+import ./layout { Layout, Slides }
 import ./links { Link, minutes_early }
 import ./proposal { Reach }
+import ./scores { Score }
 import ./usage { Span }
 
 // A job's shifts. Several may give the same schedule, and then only links can tell them apart. So
@@ -55,19 +56,38 @@ pub fn Plan.is_content(self, job: Size, spans: Spans) -> Bool {
 }
 
 pub fn Plan.lift(edit self, job: Size, spans: Spans) {
-  for_loads = @choices[job].for_loads(@shifts[job])
-  @layout.lift(job, spans.typical, for_loads)
-  if edit @overrun_layout is some(layout) { layout.lift(job, spans.overrun, for_loads) }
+  @layout.lift(job, spans.typical)
+  if edit @overrun_layout is some(layout) { layout.lift(job, spans.overrun) }
 }
 
 pub fn Plan.place(edit self, job: Size, spans: Spans, shift: Int) {
   for_loads = @choices[job].for_loads(shift)
-  @layout.place(job, @jobs[job], spans.typical, for_loads)
-  if edit @overrun_layout is some(layout) {
-    layout.place(job, @jobs[job], spans.overrun, for_loads)
-  }
-
+  @layout.place(job, spans.typical, for_loads)
+  if edit @overrun_layout is some(layout) { layout.place(job, spans.overrun, for_loads) }
   @shifts[job] = shift
+}
+
+// What some slides have done in each of the layouts.
+pub data Change { typical: Slides = Slides {}, overrun: Slides = Slides {} }
+
+// Moves a job's loads to a shift, to see what that changes. It leaves `shifts` alone.
+pub fn Plan.slide(edit self, job: Size, spans: Spans, shift: Int, edit change: Change) {
+  for_loads = @choices[job].for_loads(shift)
+  @layout.slide(job, @jobs[job], spans.typical, for_loads, edit change.typical)
+  if edit @overrun_layout is some(layout) {
+    layout.slide(job, @jobs[job], spans.overrun, for_loads, edit change.overrun)
+  }
+}
+
+// Returns the strain that the change adds within the year.
+pub fn Plan.weigh(self, change: Change, denominator: Integer) -> Score {
+  slides = if @overrun_layout is none { change.typical } else { change.overrun }
+  Score { strain: @layout.weigh(slides, denominator) }
+}
+
+// Returns a denominator with which these jobs' costs can be added to each other.
+pub fn Plan.denominator(self, jobs: [Size]) -> Integer {
+  @layout.denominator(jobs.map(job => @jobs[job]))
 }
 
 // Returns what it would cost to put back a job that was lifted, at each of the shifts, in order.

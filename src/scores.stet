@@ -2,8 +2,9 @@
 import big { Integer }
 import ./links { Link }
 
-// Less is better, and each part only settles ties in those above it. None is ever negative, so a
-// score can only get worse as more jobs are added to it.
+// Less is better, and each part only settles ties in those above it. None is negative in a job's
+// score, so a sum can only get worse as more jobs are added to it. What a move adds may be
+// negative.
 pub data Score {
   early: Int = 0,  // Minutes too early.
   strain: Integer = Integer.from_int(0),

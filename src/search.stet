@@ -1,6 +1,7 @@
 // Looks for small shifts that cure early starts, and then for ones that relieve the pileups. Each
 // job in turn goes to the shift that adds the least strain, with the others where they are, and
-// then each group of linked jobs does, until none wants to move.
+// then each group of linked jobs does, until none wants to move. Last, each job tries every shift
+// with the pushes that it needs.
 import ./calendar { Calendar }
 import ./chains { Goal }
 import ./groups
@@ -9,6 +10,7 @@ import ./layout { Layout }
 import ./links
 import ./plans { Choices, Plan }
 import ./proposal { Proposal, Reach, farthest_shift }
+import ./pushes
 
 // By this many rounds there's little left to gain.
 const max_rounds = 20
@@ -49,6 +51,7 @@ fn find_shifts(
   movers.sort_by(at => (choices[at].distinct.size, -jobs[at].length))
 
   all_groups = groups.find(all_links, can_move)
+  families = groups.families(all_links, can_move)
   kept_by_each = if overrun == 0 { max_kept } else { max_kept / 2 }
   var plan = Plan {
     jobs,
@@ -72,6 +75,13 @@ fn find_shifts(
 
       if plan.shifts != previous and round % rounds_per_group_move != 0 { continue }
       move_groups(edit plan, all_groups, goal)
+      if plan.shifts == previous { break }
+    }
+
+    if all_groups.is_empty() { continue }
+    for _ in 1..=max_rounds {
+      previous = copy plan.shifts
+      for family in families { pushes.push_each(edit plan, family, goal) }
       if plan.shifts == previous { break }
     }
   }
@@ -129,7 +139,7 @@ fn runs_in_year(starts: [Int], shift: Int, calendar: Calendar) -> Int {
 
 // Moves one job from its present shift to its best one that adds no minutes too early.
 fn move_to_best(edit plan: Plan, mover: Size) {
-  (job, present_early) = (plan.jobs[mover], plan.present_early(mover))
+  present_early = plan.present_early(mover)
   choices = plan.choices[mover].all.filter(shift => {
     links.minutes_early(plan.links[mover], mover, shift, plan.shifts) is some(early)
       and early <= present_early
@@ -139,7 +149,7 @@ fn move_to_best(edit plan: Plan, mover: Size) {
   if plan.is_content(mover, spans) { return }
 
   plan.lift(mover, spans)
-  costs = plan.costs(mover, spans, choices, plan.layout.denominator([job]))
+  costs = plan.costs(mover, spans, choices, plan.denominator([mover]))
 
   // A tie goes to the smaller shift, which also brings a job back once the others have made room,
   // and then to the later one.

@@ -48,11 +48,17 @@ pub type Usage {
   loads: Folded,  // At each minute of the year, and of a margin on each side of it.
   margin: Margin,
   year_length: Size,
+  days_in_year: List<Int>,  // How many of the year's days are of each kind.
 }
 
 pub fn Usage.new(limits: Limits, take loads: Folded, margin: Margin) -> Usage {
   year_length = loads.size - 2 * margin
-  Usage { limits, loads, margin, year_length }
+  var days_in_year = List.filled(loads.first_days.size, 0)
+  for kind in loads.kinds[margin / minutes_per_day..][..year_length / minutes_per_day] {
+    days_in_year[kind] += 1
+  }
+
+  Usage { limits, loads, margin, year_length, days_in_year }
 }
 
 // How many days' loads it holds in memory.
@@ -69,6 +75,47 @@ pub fn Usage.add(edit self, spans: [Span], shift: Int, amount: Int) {
   }
 }
 
+// What moving a job adds to the year's strain, and to the minutes that are held above a ceiling.
+pub data Slide { strain: i128 = 0, breaches: Int = 0 }
+
+// Moves a job's runs from one shift to another, which is quick if they're close. The year and its
+// margins have to be whole days.
+pub fn Usage.slide(edit self, spans: [Span], from: Int, to: Int, amount: Int) -> Slide {
+  (earlier, later) = (min(from, to), max(from, to))
+  var total = Slide {}
+  for kind in 0..@days_held() {
+    (low, high) = @first_day_of(kind)
+    ceiling = if @days_in_year[kind] > 0 { @limits.year_ceiling } else { @limits.margin_ceiling }
+    var day = Slide {}
+    for span in touching(spans, low - @margin - later, high - @margin - earlier) {
+      // Only its ends change.
+      width = min(later - earlier, span.to - span.from)
+      extra = span.runs * amount * (to - from).sign()
+      head = @indexes(Span { ..span, to: span.from + width }, earlier, low, high)
+      tail = @indexes(Span { ..span, from: span.to - width }, later, low, high)
+      @change(head, -extra, ceiling, edit day)
+      @change(tail, extra, ceiling, edit day)
+    }
+
+    total.strain += day.strain * @days_in_year[kind]
+    total.breaches += day.breaches
+  }
+
+  total
+}
+
+// Adds to the loads of some minutes of one day, and counts what that does.
+inline fn Usage.change(edit self, minutes: (Int, Int), extra: Int, ceiling: Int, edit day: Slide) {
+  (from, to) = minutes
+  if from == to { return }
+  for before in @loads.stretch(from, to) {
+    day.strain += @added_strain(before, extra)
+    day.breaches += Int(before + extra > ceiling) - Int(before > ceiling)
+  }
+
+  @loads.add(from, to, extra)
+}
+
 // Returns where in `loads` the first day of a kind begins and ends.
 fn Usage.first_day_of(self, kind: Size) -> (Int, Int) {
   low = @loads.first_days[kind] * minutes_per_day
@@ -77,9 +124,8 @@ fn Usage.first_day_of(self, kind: Size) -> (Int, Int) {
 
 // Returns the spans that have a minute from `from` up to `to`.
 fn touching(spans: [Span], from: Int, to: Int) -> [Span] {
-  spans[
-    spans.partition_point(span => span.to <= from)..spans.partition_point(span => span.from < to)
-  ]
+  rest = spans[spans.partition_point(span => span.to <= from)..]
+  rest.first_items(rest.find_where(span => span.from >= to) else rest.size)
 }
 
 // Whether the spans meet an overload within the year.
@@ -133,7 +179,11 @@ fn clipped(spans: [Span], from: Int, to: Int) -> List<Span> {
 data Harm { strain_in_year: i128 = 0, strain_in_margins: i128 = 0, breaches: Int = 0 }
 
 // A span that stands for this many, which would all do the same harm at each shift.
-data Repeat { span: Span, times: Int }
+data Repeat {
+  span: Span,
+  times: Int,
+  previous: Size? = none,  // The position of the one before it at the same time of day.
+}
 
 // Enough to remember each day of the week.
 const repeats_to_compare = 8
@@ -147,19 +197,37 @@ fn Usage.repeats(self, spans: [Span], shifts: [Int]) -> List<Repeat> {
     return spans.map(span => Repeat { span, times: 1 })
   }
 
-  var by_time_of_day = List.filled_by(minutes_per_day, _ => List<Repeat>())
+  var repeats = List<Repeat>(), last_at: List<Size?> = List.filled(minutes_per_day, none)
   for span in spans {
-    edit repeats = by_time_of_day[span.from.floor_mod(minutes_per_day)]
-    first = max(repeats.size - repeats_to_compare, 0)
-    found = repeats[first..].find_last_where(each => @are_alike(each.span, span, earliest, latest))
-    if found is some(at) {
-      repeats[first + at].times += 1
+    time_of_day = span.from.floor_mod(minutes_per_day)
+    if @find_alike(repeats, last_at[time_of_day], span, earliest, latest) is some(at) {
+      repeats[at].times += 1
     } else {
-      repeats.push(Repeat { span, times: 1 })
+      repeats.push(Repeat { span, times: 1, previous: last_at[time_of_day] })
+      last_at[time_of_day] = repeats.size - 1
     }
   }
 
-  by_time_of_day.join([])
+  repeats
+}
+
+// Looks back from the repeat at `last`, through a few at the same time of day.
+fn Usage.find_alike(
+  self,
+  repeats: [Repeat],
+  last: Size?,
+  span: Span,
+  earliest: Int,
+  latest: Int,
+) -> Size? {
+  var next = last
+  for _ in 0..repeats_to_compare {
+    at = try next
+    if @are_alike(repeats[at].span, span, earliest, latest) { return at }
+    next = repeats[at].previous
+  }
+
+  none
 }
 
 // Whether two spans, in order and at one time of day, meet the same loads at all of these shifts.
@@ -191,14 +259,14 @@ fn Usage.harms(
     if at > 0 and (shift - shifts[at - 1] - 1) * 2 * repeats.size < minutes {
       // With each minute later, a span only loses its first minute and gains a last one.
       for step in shifts[at - 1]..shift {
-        for Repeat { span, times } in repeats {
+        for Repeat { span, times, previous: _ } in repeats {
           @count(edit harm, span.from + step, span.runs * amount, -times)
           @count(edit harm, span.to + step, span.runs * amount, times)
         }
       }
     } else {
       harm = start
-      for Repeat { span, times } in repeats {
+      for Repeat { span, times, previous: _ } in repeats {
         for minute in span.from + shift..span.to + shift {
           @count(edit harm, minute, span.runs * amount, times)
         }
@@ -215,9 +283,7 @@ fn Usage.harms(
 // negative takes that away.
 inline fn Usage.count(self, edit harm: Harm, minute: Int, extra: Int, times: Int) {
   before = @loads.get(@margin + minute) else return
-  (excess_before, excess) =
-    (max(before - @limits.capacity, 0), max(before + extra - @limits.capacity, 0))
-  strain = i128(excess - excess_before) * (excess + excess_before) * times
+  strain = @added_strain(before, extra) * times
   if 0 <= minute < @year_length {
     harm.strain_in_year += strain
     harm.breaches += times * Int(before + extra > @limits.year_ceiling)
@@ -225,4 +291,10 @@ inline fn Usage.count(self, edit harm: Harm, minute: Int, extra: Int, times: Int
     harm.strain_in_margins += strain
     harm.breaches += times * Int(before + extra > @limits.margin_ceiling)
   }
+}
+
+inline fn Usage.added_strain(self, before: Int, extra: Int) -> i128 {
+  (excess_before, excess) =
+    (max(before - @limits.capacity, 0), max(before + extra - @limits.capacity, 0))
+  i128(excess - excess_before) * (excess + excess_before)
 }
