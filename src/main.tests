@@ -790,3 +790,64 @@ test "a job pushes twelve earlier that also come before another" with scenarios 
     """
   expect_report(input, expected)
 }
+
+test "no room is made for an overrun by a pileup of typical runs" with scenarios {
+  input = """
+    resource db 3
+    job a 0 0 * * * takes=1h uses=db:3 pinned
+    job b 0 1 * * * takes=1h uses=db:2 move=30m
+    job c 0 2 * * * takes=1h uses=db:2 pinned
+    job audit 0 12 1 6 * takes=1m uses=db:4 pinned
+    """
+  expected = """
+    2027, in UTC: 4 jobs, 1,096 runs, planned for 20% overruns
+
+    Worst pileups as scheduled:
+      resource  load    times  in all  first                 jobs
+      db        4 of 3  1      1m      Tue 2027-06-01 12:00  audit
+
+    Revised schedules: none
+
+    Resources:
+      resource  capacity  peak    overloaded for
+      db        3         4 -> 4  1m -> 1m
+
+    Jobs that overlap themselves: none
+
+    Worst remaining pileups:
+      resource  load    times  in all  first                 jobs
+      db        4 of 3  1      1m      Tue 2027-06-01 12:00  audit
+
+    """
+  expect_report(input, expected, "--overrun 20")
+}
+
+test "a job leaves as much room as typical runs can spare" with scenarios {
+  input = """
+    resource db 2
+    job billing 0 0 * * * takes=1h uses=db:2 pinned
+    job backup 0 0 * * * takes=1h uses=db:2 move=+2h
+    job audit 5 2 * * * takes=1h uses=db pinned
+    """
+  expected = """
+    2027, in UTC: 3 jobs, 1,095 runs, planned for 20% overruns
+
+    Worst pileups as scheduled:
+      resource  load    times  in all  first                 jobs
+      db        4 of 2  365    15d5h   Fri 2027-01-01 00:00  billing backup
+
+    Revised schedules:
+      job     was        now        shift       runs
+      backup  0 0 * * *  5 1 * * *  1h5m later  365
+
+    Resources:
+      resource  capacity  peak    overloaded for
+      db        2         4 -> 2  15d5h -> 0m
+
+    Jobs that overlap themselves: none
+
+    Worst remaining pileups: none
+
+    """
+  expect_report(input, expected, "--overrun 20")
+}
