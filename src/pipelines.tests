@@ -2,6 +2,8 @@
 // code.
 import ./calendar { Calendar }
 import ./job_file
+import ./jobs { Overrun }
+import ./model
 import ./search
 
 type Few = Int where 0 <= it <= 3
@@ -53,7 +55,7 @@ fn Pipeline.tasks(self) -> List<Task> {
   inputs + middles + outputs + @others.map(((step, layer)) => step.task(layer, []))
 }
 
-fn proposed_shifts(tasks: [Task]) -> List<Int> {
+fn proposed_shifts(tasks: [Task], overrun: Overrun = 0) -> List<Int> {
   var text = resources.map(((name, capacity)) => "resource {name} {capacity}\n").join("")
   for at, task in tasks {
     text.add("job j{at} {task.start} 9 * * * takes={task.length}m {task.freedom.option}")
@@ -66,7 +68,7 @@ fn proposed_shifts(tasks: [Task]) -> List<Int> {
     text.add("\n")
   }
 
-  search.propose(job_file.parse(text), Calendar.of(2027)).shifts
+  search.propose(job_file.parse(text), Calendar.of(2027), overrun).shifts
 }
 
 fn too_early(tasks: [Task], shifts: [Int], job: Int, leader: Int) -> Int {
@@ -76,10 +78,10 @@ fn too_early(tasks: [Task], shifts: [Int], job: Int, leader: Int) -> Int {
   )
 }
 
-fn loads(tasks: [Task], shifts: [Int], resource: Int) -> List<Int> {
+fn loads(tasks: [Task], shifts: [Int], resource: Int, overrun: Overrun = 0) -> List<Int> {
   var totals = List.filled(48, 0)
   for at, task in tasks {
-    for minute in 0..task.length {
+    for minute in 0..model.longer(task.length, overrun) {
       totals[task.start + shifts[at] + minute] += task.amounts[resource]
     }
   }
@@ -88,22 +90,23 @@ fn loads(tasks: [Task], shifts: [Int], resource: Int) -> List<Int> {
 }
 
 // In ninths, since a capacity is 1 or 3.
-fn strain(tasks: [Task], shifts: [Int]) -> Int {
+fn strain(tasks: [Task], shifts: [Int], overrun: Overrun = 0) -> Int {
   var total = 0
   for at, (_, capacity) in resources {
-    total += loads(tasks, shifts, at).sum(load => (max(load - capacity, 0) * 3 / capacity).pow(2))
+    total += loads(tasks, shifts, at, overrun)
+      .sum(load => (max(load - capacity, 0) * 3 / capacity).pow(2))
   }
 
   total
 }
 
 // Less is better, and each part only settles ties in those before it.
-data Verdict { early: Int, strain: Int, moved: Int, moved_earlier: Int }
+data Verdict { early: Int, strain: Int, overrun_strain: Int, moved: Int, moved_earlier: Int }
 
 Verdict is Ordered
 
 // Returns none if the shifts break a promise.
-fn judge(tasks: [Task], shifts: [Int]) -> Verdict? {
+fn judge(tasks: [Task], shifts: [Int], overrun: Overrun) -> Verdict? {
   unmoved = List.filled(tasks.size, 0)
   var early = 0
   for at, task in tasks {
@@ -124,6 +127,7 @@ fn judge(tasks: [Task], shifts: [Int]) -> Verdict? {
   Verdict {
     early,
     strain: strain(tasks, shifts),
+    overrun_strain: strain(tasks, shifts, overrun),
     moved: shifts.sum(shift => shift.abs()),
     moved_earlier: shifts.sum(shift => max(-shift, 0)),
   }
@@ -147,12 +151,12 @@ fn pushed(tasks: [Task], present: [Int], mover: Int, shift: Int, standard: [Int]
   shifts
 }
 
-fn expect_no_gain(tasks: [Task], shifts: [Int]) {
-  proposed = judge(tasks, shifts) else panic("the proposal breaks a promise")
+fn expect_no_gain(tasks: [Task], shifts: [Int], overrun: Overrun = 0) {
+  proposed = judge(tasks, shifts, overrun) else panic("the proposal breaks a promise")
   for standard in [shifts, List.filled(tasks.size, 0)[..]] {
     for mover, task in tasks {
       for shift in -task.freedom.earlier..=task.freedom.later {
-        other = judge(tasks, pushed(tasks, shifts, mover, shift, standard)) else continue
+        other = judge(tasks, pushed(tasks, shifts, mover, shift, standard), overrun) else continue
         expect proposed <= other
       }
     }
@@ -163,4 +167,17 @@ test "no one move and its pushes would better a proposal" (pipeline: Pipeline) {
   set_time_limit(120s)
   tasks = pipeline.tasks()
   expect_no_gain(tasks, proposed_shifts(tasks))
+}
+
+test "with an overrun, neither one move nor the proposal without it would be better" (
+  pipeline: Pipeline,
+  overrun: Overrun,
+) {
+  set_time_limit(120s)
+  tasks = pipeline.tasks()
+  shifts = proposed_shifts(tasks, overrun)
+  expect judge(tasks, shifts, overrun) is some(planned)
+    and judge(tasks, proposed_shifts(tasks), overrun) is some(plain)
+    and planned <= plain
+  expect_no_gain(tasks, shifts, overrun)
 }

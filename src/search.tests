@@ -308,6 +308,41 @@ test "by the model, planning for overruns keeps every promise, and moves jobs on
   judge_by_model(jobs, order, year.number, overrun)
 }
 
+// Returns the year's minutes too early, and its strain in ninths, at the file's lengths.
+fn typical_harm(jobs: [SampleJob], order: SampleOrder, year: Int, overrun: Overrun) -> (Int, Int) {
+  proposal = propose(job_file.parse(file_of(jobs, order)), Calendar.of(year), overrun)
+  schedules = proposal.after.jobs.map(job => "{job.schedule}")
+  var early = 0
+  for at, schedule in schedules {
+    for leader in order.leaders(at, jobs.size) {
+      wait = jobs[leader].length.minutes + order.gaps[at].minutes
+      starts = model.starts(schedule, year, 0, model.year_length(year))
+      early += model.follow(starts, schedules[leader], wait, year).sum(each => each.early)
+    }
+  }
+
+  (early, ninths_of_strain(jobs, schedules, year))
+}
+
+// A capacity is 1 or 3, so this is exact.
+fn ninths_of_strain(jobs: [SampleJob], schedules: [Text], year: Int, overrun: Overrun = 0) -> Int {
+  capacities.sum(((name, capacity)) => {
+    loads = model.loads(jobs, schedules, name, year, 0, overrun)
+    loads.sum(load => (max(load - capacity, 0) * 3 / capacity).pow(2))
+  })
+}
+
+test "by the model, planning for overruns leaves typical runs no worse off" (
+  jobs: SampleJobs,
+  order: SampleOrder,
+  year: SampleYear,
+  overrun: Overrun,
+) {
+  set_time_limit(120s)
+  expect typical_harm(jobs, order, year.number, overrun)
+    <= typical_harm(jobs, order, year.number, 0)
+}
+
 test "where no peak is in the way, overruns give the shifts that longer runs would" (
   jobs: SampleJobs,
   year: SampleYear,
