@@ -23,6 +23,8 @@ also hold when a chain moves, an early start is cured or room is left for overru
 11. All of a file outside its comments is read, or the file is refused.
 12. No proposal stops short of a gain that one move and its pushes would make, unless the search has
     used up its rounds.
+13. Planning for overruns never leaves typical runs worse off than not planning for them, by minutes
+    too early and then by overloads.
 
 ## Other rules
 - A run holds its resources from its first minute until its length has passed, so another may start
@@ -56,8 +58,11 @@ also hold when a chain moves, an early start is cured or room is left for overru
 - A pushed job goes the same way as the job that moves, until it's no more too early than it is at
   that point in the search, or than it was in the file. Both are tried. It goes on past a shift that
   isn't offered, or that would raise a peak with jobs that are pinned or that no links join it to.
-- With `--overrun`, the overloads that it lowers are those of the longer runs alone. One that needs an
-  overrun weighs as much as one that doesn't, so the report's overloaded time may grow.
+- With `--overrun`, the overloads of the longer runs are weighed in the same way, but only settle
+  ties in those of typical runs. They count for more than the size of a shift.
+- Rule 13 is about the sum over all resources, so one may be worse off if another gains as much. It
+  holds for the year's own minutes, so no room is made by bringing an overload or an early start
+  back into the year.
 - Rule 4 is about the file's lengths. No room is made for an overrun by raising such a peak, but the
   peak that the longer runs would reach may rise.
 - Jobs that `after=` links may move together. Of equally good ways to move them, the search takes the

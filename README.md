@@ -99,13 +99,14 @@ too early and how many are, before and after. `--top` doesn't shorten it.
 
 ## Leaving room for runs that overrun
 `takes=` is only a typical length, and jobs that are put back to back pile up again on a slow night.
-With `--overrun PERCENT`, a whole number from 0 (the default) to 100, the search relieves overloads as
-if every run, pinned or not, held its resources that much longer. The longer length is rounded up to
-a whole minute, and is at most 366 days. So with `--overrun 10`, 45m counts as 50m.
+With `--overrun PERCENT`, a whole number from 0 (the default) to 100, the search also relieves the
+overloads that there would be if every run, pinned or not, held its resources that much longer. The
+longer length is rounded up to a whole minute, and is at most 366 days. So with `--overrun 10`, 45m
+counts as 50m.
 
-It leaves that room after a run where it can, and may move a job that only an overrun would overload.
-Where there isn't room for all of it, what remains is weighed as any overload is. So if the percentage
-is more than the night has room for, typical runs may be left more overloaded than without it.
+Typical runs come first. At the file's lengths, the proposal is at least as good as the one without
+`--overrun`, by minutes too early and then by overloads. Within that, it leaves what room it can after
+each run, and may move a job that only an overrun would overload.
 
 Early starts are judged by `takes=`, since `gap=` is their margin. So are the promise about peaks and
 every figure in the report, and an overload or a self-overlap that needs an overrun isn't listed. The

@@ -64,24 +64,13 @@ pub fn prospects(edit plan: Plan, jobs: [Size], goal: Goal) -> Prospects? {
   group = Group(plan, jobs, goal, none)
   present = lift_group(edit plan, group)
   outlooks = find_outlooks(plan, group, present)
-  put_back(edit plan, group)
-  if outlooks[0].is_empty() { return none }
-  open = Map.of(jobs, job => (job, outlooks[group.positions[job]].map(each => each.shift)))
-  Prospects { present, open }
-}
-
-// Returns the score of the jobs where they are.
-pub fn score_of(edit plan: Plan, jobs: [Size], goal: Goal) -> Score {
-  group = Group(plan, jobs, goal, 0)
-  score = lift_group(edit plan, group)
-  put_back(edit plan, group)
-  score
-}
-
-fn put_back(edit plan: Plan, group: Group) {
   for member in group.members {
     plan.place(member.job, member.spans, plan.shifts[member.job])
   }
+
+  if outlooks[0].is_empty() { return none }
+  open = Map.of(jobs, job => (job, outlooks[group.positions[job]].map(each => each.shift)))
+  Prospects { present, open }
 }
 
 fn Group.new(plan: Plan, jobs: [Size], goal: Goal, longest_step: Int?) -> Group {

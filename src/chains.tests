@@ -138,15 +138,16 @@ type Few = Int where 0 <= it <= 3
 // A daily job of a plain chain, which starts `delay` minutes after its leader.
 data Step { delay: Few, length: Few, earlier: Few, later: Few, is_loaded: Bool }
 
-// Returns one day's minutes too early, strain, minutes moved and minutes moved earlier, or none if
-// the shifts break a promise. Each job has a resource of its own, with `busy` as its other load.
+// Returns one day's minutes too early, strain, strain with the overrun, minutes moved and minutes
+// moved earlier, or none if the shifts break a promise. Each job has a resource of its own, with
+// `busy` as its other load.
 fn judge(
   steps: [Step],
   busy: [[Few; 12]],
   shifts: [Int],
   overrun: Overrun,
-) -> (Int, Int, Int, Int)? {
-  var early = 0, strain = 0, start = 3
+) -> (Int, Int, Int, Int, Int)? {
+  var early = 0, strain = 0, overrun_strain = 0, start = 3
   for at, step in steps {
     if at > 0 {
       start += step.delay
@@ -171,10 +172,17 @@ fn judge(
       for minute in 0..model.longer(1, overrun) { planned[other + minute] += busy[at][other % 12] }
     }
 
-    strain += planned.sum(load => max(load - 1, 0).pow(2))
+    strain += loads[1].sum(load => max(load - 1, 0).pow(2))
+    overrun_strain += planned.sum(load => max(load - 1, 0).pow(2))
   }
 
-  (early, strain, shifts.sum(shift => shift.abs()), shifts.sum(shift => max(-shift, 0)))
+  (
+    early,
+    strain,
+    overrun_strain,
+    shifts.sum(shift => shift.abs()),
+    shifts.sum(shift => max(-shift, 0)),
+  )
 }
 
 fn range_of(step: Step) -> List<Int> {

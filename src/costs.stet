@@ -11,6 +11,10 @@ pub fn denominator_for(capacities: [Int]) -> Integer {
   product
 }
 
+// Returns a denominator with which the least strain outweighs any sum of costs over this one. Such
+// a sum has under 2^62 strains, and each is under 2^128.
+pub fn outranking(denominator: Integer) -> Integer { denominator.mul(denominator).shl(191) }
+
 // Returns what a resource's strain is multiplied by, to make it a numerator.
 pub fn weight_of(capacity: Int, denominator: Integer) -> Integer {
   division =
@@ -41,12 +45,16 @@ pub fn Costs.add(edit self, strains: [Integer?], capacity: Int) {
   }
 }
 
-// Rules out the shifts that would raise a peak by `other`, which has costs for the same shifts.
-pub fn Costs.rule_out(edit self, other: Costs) {
+// Adds other costs for the same shifts.
+pub fn Costs.add_all(edit self, other: Costs) {
   require other.numerators.size == @numerators.size
 
   for at, numerator in other.numerators {
-    if numerator is none { @numerators[at] = none }
+    if numerator is some(more) and more.is_zero() { continue }
+    @numerators[at] = match (@numerators[at], numerator) {
+      (some(sum), some(more)) => sum.add(more)
+      else => none
+    }
   }
 }
 

@@ -81,9 +81,9 @@ pub fn Link.early_at_lag(self, lag: Int) -> Int? {
   if @lags.has(lag) { @early_by_lag.get(lag) else 0 } else { none }
 }
 
-// The same, but it also counts the runs that the shift brings into the year. Those that leave
-// aren't cured by leaving, so it's charged for whichever of the two are more too early.
-pub fn Link.minutes_early(self, shift: Int, leader_shift: Int) -> Int? {
+// The same, for the runs that start in the year after the shift. It also returns none if the lag
+// would break the promise for one of those.
+pub fn Link.early_in_year(self, shift: Int, leader_shift: Int) -> Int? {
   lag = shift - leader_shift
   early = try @early_at_lag(lag)
   if @edge_runs.is_empty() { return early }
@@ -92,7 +92,12 @@ pub fn Link.minutes_early(self, shift: Int, leader_shift: Int) -> Int? {
   if not coming.all(run => run.lags.has(lag)) { return none }
   gained =
     coming.sum(run => max(run.shortfall - lag, 0)) - leaving.sum(run => max(run.shortfall - lag, 0))
-  early + max(gained, 0)
+  early + gained
+}
+
+// Runs that leave the year aren't cured by leaving, so a shift is charged for the worse of the two.
+pub fn Link.minutes_early(self, shift: Int, leader_shift: Int) -> Int? {
+  max(try @early_at_lag(shift - leader_shift), try @early_in_year(shift, leader_shift))
 }
 
 // Returns the runs that a shift carries over one end of the year.

@@ -59,6 +59,7 @@ test "a link allows the shifts that the model does, and counts the same minutes"
   )
   expect link.minutes_early(shift, shift - lag)
     == if is_kept { max(of_old_runs, of_new_runs) } else { none }
+  expect link.early_in_year(shift, shift - lag) == if is_kept { of_new_runs } else { none }
 
   // A lag of 0 is always allowed, so either job is pushed toward it.
   expect link.push_on_other(1, shift, shift - lag, 0) == if is_kept { 0 } else { lag.sign() }

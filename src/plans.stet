@@ -1,11 +1,10 @@
 // What the search has to work with, and where it has put each job so far.
 import big { Integer }
-import ./costs { Costs }
+import ./costs { Costs, outranking }
 import ./jobs { Job }
 import ./layout { Layout, Slides }
 import ./links { Link, minutes_early }
 import ./proposal { Reach }
-import ./scores { Score }
 import ./usage { Span }
 
 // A job's shifts. Several may give the same schedule, and then only links can tell them apart. So
@@ -26,7 +25,16 @@ pub data Plan {
   links: List<List<Frozen<Link>>>,
   shifts: List<Int>,
   layout: Layout,           // With the file's lengths, by which no peak may rise.
-  overrun_layout: Layout?,  // If runs are planned to overrun, strain is judged by this one instead.
+  overrun_layout: Layout?,  // With the longer runs, if any are planned for.
+  aim: Aim = :typical,
+}
+
+// Whose strain counts. With `both`, that of the longer runs only settles ties.
+pub type Aim = typical | overruns | both
+
+// Returns the layout of the longer runs, if their strain counts.
+fn Plan.counted_overruns(self, aim: Aim) -> read Layout? {
+  if aim is :typical { none } else { @overrun_layout }
 }
 
 // When a job's runs are going, in each of the layouts.
@@ -47,9 +55,9 @@ pub fn Plan.spans(self, job: Size) -> Spans {
   }
 }
 
-// Whether a job is at its first schedule, and meets no overload there, not even by an overrun.
+// Whether a job is at its first schedule, and meets no overload there that counts.
 pub fn Plan.is_content(self, job: Size, spans: Spans) -> Bool {
-  @shifts[job] == 0 and not match @overrun_layout {
+  @shifts[job] == 0 and not match @counted_overruns(@aim) {
     some(layout) => layout.is_overloaded_during(@jobs[job], spans.overrun)
     none => @layout.is_overloaded_during(@jobs[job], spans.typical)
   }
@@ -74,15 +82,25 @@ pub data Change { typical: Slides = Slides {}, overrun: Slides = Slides {} }
 pub fn Plan.slide(edit self, job: Size, spans: Spans, shift: Int, edit change: Change) {
   for_loads = @choices[job].for_loads(shift)
   @layout.slide(job, @jobs[job], spans.typical, for_loads, edit change.typical)
-  if edit @overrun_layout is some(layout) {
+  if @aim is not :typical and edit @overrun_layout is some(layout) {
     layout.slide(job, @jobs[job], spans.overrun, for_loads, edit change.overrun)
   }
 }
 
 // Returns the strain that the change adds within the year.
-pub fn Plan.weigh(self, change: Change, denominator: Integer) -> Score {
-  slides = if @overrun_layout is none { change.typical } else { change.overrun }
-  Score { strain: @layout.weigh(slides, denominator) }
+pub fn Plan.weigh(self, change: Change, denominator: Integer) -> Integer {
+  typical = @layout.weigh(change.typical, typical_denominator(@aim, denominator))
+  layout = @counted_overruns(@aim) else return typical
+  typical.add(layout.weigh(change.overrun, denominator))
+}
+
+// Strain is multiplied by its denominator, so this sets how much that of typical runs counts.
+fn typical_denominator(aim: Aim, denominator: Integer) -> Integer {
+  match aim {
+    :typical => denominator
+    :overruns => Integer.from_int(0)
+    :both => outranking(denominator)
+  }
 }
 
 // Returns a denominator with which these jobs' costs can be added to each other.
@@ -92,21 +110,55 @@ pub fn Plan.denominator(self, jobs: [Size]) -> Integer {
 
 // Returns what it would cost to put back a job that was lifted, at each of the shifts, in order.
 pub fn Plan.costs(self, job: Size, spans: Spans, shifts: [Int], denominator: Integer) -> Costs {
+  @costs_for(@aim, job, spans, shifts, denominator)
+}
+
+// Returns those of the shifts at which it costs the least.
+pub fn Plan.cheapest(self, job: Size, spans: Spans, take shifts: List<Int>) -> List<Int> {
+  // Typical runs rule out most shifts, so it's quicker to ask about them alone first.
+  aims: List<Aim> = if @aim is :both { [:typical, :overruns] } else { [@aim] }
+  var left = shifts
+  for aim in aims {
+    left = @costs_for(aim, job, spans, left, @denominator([job])).cheapest().map(at => left[at])
+  }
+
+  left
+}
+
+fn Plan.costs_for(
+  self,
+  aim: Aim,
+  job: Size,
+  spans: Spans,
+  shifts: [Int],
+  denominator: Integer,
+) -> Costs {
   choices = @choices[job]
-  if choices.all.size == choices.distinct.size { return @costs_at(job, spans, shifts, denominator) }
+  if choices.all.size == choices.distinct.size {
+    return @costs_at(aim, job, spans, shifts, denominator)
+  }
 
   for_loads = shifts.map(shift => choices.for_loads(shift))
   var distinct = for_loads.sorted()
   distinct.dedup()
   positions = for_loads.map(shift => distinct.partition_point(each => each < shift))
-  @costs_at(job, spans, distinct, denominator).picked(positions)
+  @costs_at(aim, job, spans, distinct, denominator).picked(positions)
 }
 
 // The same, for shifts that loads are worked out at.
-fn Plan.costs_at(self, job: Size, spans: Spans, shifts: [Int], denominator: Integer) -> Costs {
-  typical = @layout.costs(@jobs[job], spans.typical, shifts, denominator)
-  layout = @overrun_layout else return typical
-  var planned = layout.costs(@jobs[job], spans.overrun, shifts, denominator)
-  planned.rule_out(typical)
-  planned
+fn Plan.costs_at(
+  self,
+  aim: Aim,
+  job: Size,
+  spans: Spans,
+  shifts: [Int],
+  denominator: Integer,
+) -> Costs {
+  var total =
+    @layout.costs(@jobs[job], spans.typical, shifts, typical_denominator(aim, denominator))
+  if @counted_overruns(aim) is some(layout) {
+    total.add_all(layout.costs(@jobs[job], spans.overrun, shifts, denominator))
+  }
+
+  total
 }

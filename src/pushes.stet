@@ -36,7 +36,7 @@ pub fn push_each(edit plan: Plan, jobs: [Size], goal: Goal) {
     denominator: plan.denominator(jobs),
   }
 
-  var trial = Trial(plan)
+  var trial = Trial(plan, plan.shifts)
   for mover in jobs {
     for gain in find_gains(edit plan, edit trial, family, mover) {
       if set_up(edit trial, plan, family, gain.push) and trial.make_if_better(edit plan, goal) {
@@ -80,7 +80,7 @@ fn try_in_turn(edit plan: Plan, edit trial: Trial, family: Family, pushes: [Push
     }
 
     if change.typical.breaches > 0 { continue }
-    if family.goal is :relieve { added = added.plus(plan.weigh(change, family.denominator)) }
+    if family.goal is :relieve { added.strain = plan.weigh(change, family.denominator) }
     if added.beats(Score {}) { gains.push(Gain { push, added }) }
   }
 

@@ -11,6 +11,7 @@ import ./links
 import ./plans { Choices, Plan }
 import ./proposal { Proposal, Reach, farthest_shift }
 import ./pushes
+import ./trials { Trial }
 
 // By this many rounds there's little left to gain.
 const max_rounds = 20
@@ -25,8 +26,11 @@ const rounds_per_group_move = 5
 // enough for about 600 tries with five daily jobs that may move two hours.
 const effort_per_round = 2_000_000
 
-// The overloads that it relieves are those that there would be if every run had this `overrun`.
-// Peaks and early starts are still judged by the file's lengths, which the proposal keeps.
+// The jobs that can move, in the order that they're tried: alone, in groups and in families.
+data Turns { movers: List<Size>, groups: List<List<Size>>, families: List<List<Size>> }
+
+// It leaves what room it can for every run to have this `overrun`, but never at a cost to runs of
+// the file's lengths, which the proposal keeps.
 pub fn propose(workload: Workload, calendar: Calendar, overrun: Overrun = 0) -> Proposal {
   claim identical(result.before, workload) and result.calendar == calendar
 
@@ -40,6 +44,20 @@ fn find_shifts(
   overrun: Overrun,
   max_kept: Size,
 ) -> List<Int> {
+  var (plan, turns) = prepare(workload, calendar, overrun, max_kept)
+  improve(edit plan, turns, :cure)
+  cured = copy plan.shifts
+  improve(edit plan, turns, :relieve)
+  if overrun > 0 { leave_room(edit plan, turns, cured) }
+  plan.shifts
+}
+
+fn prepare(
+  workload: Workload,
+  calendar: Calendar,
+  overrun: Overrun,
+  max_kept: Size,
+) -> (Plan, Turns) {
   jobs = workload.jobs
   all_links = links.links_by_job(jobs, jobs.map(reach_of), calendar)
   choices =
@@ -50,10 +68,14 @@ fn find_shifts(
   // The jobs with the least freedom go first, or others would take the only places they can reach.
   movers.sort_by(at => (choices[at].distinct.size, -jobs[at].length))
 
-  all_groups = groups.find(all_links, can_move)
-  families = groups.families(all_links, can_move)
+  turns = Turns {
+    movers,
+    groups: groups.find(all_links, can_move),
+    families: groups.families(all_links, can_move),
+  }
+
   kept_by_each = if overrun == 0 { max_kept } else { max_kept / 2 }
-  var plan = Plan {
+  plan = Plan {
     jobs,
     choices,
     links: all_links,
@@ -66,27 +88,59 @@ fn find_shifts(
     },
   }
 
-  for goal in Goal.all {
-    for round in 1..=max_rounds {
-      previous = copy plan.shifts
-      if goal is :relieve {
-        for mover in movers { move_to_best(edit plan, mover) }
-      }
+  (plan, turns)
+}
 
-      if plan.shifts != previous and round % rounds_per_group_move != 0 { continue }
-      move_groups(edit plan, all_groups, goal)
-      if plan.shifts == previous { break }
-    }
+fn improve(edit plan: Plan, turns: Turns, goal: Goal) {
+  settle(edit plan, turns, goal)
+  if not turns.groups.is_empty() { push_all(edit plan, turns, goal) }
+}
 
-    if all_groups.is_empty() { continue }
-    for _ in 1..=max_rounds {
-      previous = copy plan.shifts
-      for family in families { pushes.push_each(edit plan, family, goal) }
-      if plan.shifts == previous { break }
-    }
+// The plan comes with the shifts that are proposed without overruns. Only `make_if_better` changes
+// them, and it never leaves typical runs worse off.
+fn leave_room(edit plan: Plan, turns: Turns, cured: [Int]) {
+  // Jobs that are back to back can seldom make room one at a time, so it also starts afresh.
+  plan.aim = :overruns
+  roomy = settled_from(edit plan, turns, cured)
+
+  plan.aim = :both
+  for start in [copy plan.shifts, roomy] {
+    found = settled_from(edit plan, turns, start)
+    _ = Trial(plan, found).make_if_better(edit plan, :relieve)
   }
 
-  plan.shifts
+  push_all(edit plan, turns, :relieve)
+}
+
+// Returns where relieving overloads would take the jobs from `start`, and leaves them as they were.
+fn settled_from(edit plan: Plan, turns: Turns, start: [Int]) -> List<Int> {
+  present = copy plan.shifts
+  Trial(plan, start).make(edit plan)
+  settle(edit plan, turns, :relieve)
+  found = copy plan.shifts
+  Trial(plan, present).make(edit plan)
+  found
+}
+
+fn settle(edit plan: Plan, turns: Turns, goal: Goal) {
+  for round in 1..=max_rounds {
+    previous = copy plan.shifts
+    if goal is :relieve {
+      for mover in turns.movers { move_to_best(edit plan, mover) }
+    }
+
+    if plan.shifts != previous and round % rounds_per_group_move != 0 { continue }
+    move_groups(edit plan, turns.groups, goal)
+    if plan.shifts == previous { break }
+  }
+}
+
+fn push_all(edit plan: Plan, turns: Turns, goal: Goal) {
+  for _ in 1..=max_rounds {
+    previous = copy plan.shifts
+    for family in turns.families { pushes.push_each(edit plan, family, goal) }
+    if plan.shifts == previous { break }
+  }
 }
 
 fn move_groups(edit plan: Plan, all_groups: [List<Size>], goal: Goal) {
@@ -149,11 +203,11 @@ fn move_to_best(edit plan: Plan, mover: Size) {
   if plan.is_content(mover, spans) { return }
 
   plan.lift(mover, spans)
-  costs = plan.costs(mover, spans, choices, plan.denominator([mover]))
+  cheapest = plan.cheapest(mover, spans, choices)
 
   // A tie goes to the smaller shift, which also brings a job back once the others have made room,
   // and then to the later one.
-  best = costs.cheapest().map(at => choices[at]).min_by(shift => (shift.abs(), -shift))
+  best = cheapest.min_by(shift => (shift.abs(), -shift))
     else panic("the present shift is under every ceiling")
   plan.place(mover, spans, best)
 }

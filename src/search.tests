@@ -176,8 +176,8 @@ test "a real overload is relieved, though overruns would then reach a higher pea
   ) == [0, 33, 0]
 }
 
-test "an overload that needs an overrun weighs as much as a real one" {
-  // It takes a real minute with the third job, and one of overrun, over ten of the first's overrun.
+test "a real overload outweighs any that needs an overrun" {
+  // It takes five minutes of the first job's overrun over one real minute with the third.
   expect shifts_for(
     [
       "0 0 * * * takes=1h uses=db pinned",
@@ -186,7 +186,32 @@ test "an overload that needs an overrun weighs as much as a real one" {
       "0 9 1 1 * takes=1m uses=db:2 pinned",
     ],
     overrun: 100,
-  ) == [0, 60, 0, 0]
+  ) == [0, 55, 0, 0]
+}
+
+test "the least real overload outweighs the largest that needs an overrun" {
+  // A minute later, b would meet c, and pass the capacity of large by one part in 2^40.
+  workload = job_file.parse("""
+    resource small 1
+    resource large {1 << 40}
+    job peak 0 12 1 6 * takes=1m uses=large:{1 << 41} pinned
+    job a 0 0 * * * takes=1m uses=small:{1 << 52} pinned
+    job b 1 0 * * * takes=1m uses=small:{1 << 52},large move=+1m
+    job c 2 0 1 6 * takes=1m uses=large:{1 << 40} pinned
+    """)
+  expect propose(workload, Calendar.of(2027), 100).shifts == [0, 0, 0, 0]
+}
+
+test "no room is made by bringing an overload back into the year" {
+  // Ten minutes later, the last run of 2027 ends in January. In 2029 it doesn't.
+  workload = job_file.parse("""
+    resource db 1
+    job a 0 23 * * fri takes=10m uses=db   pinned
+    job b 0 23 * * fri takes=1h  uses=db:2 move=70m
+    job c 10 0 * * sat takes=2h  uses=db   pinned
+    """)
+  expect propose(workload, Calendar.of(2027), each(0, 10)).shifts == [0, 10, 0]
+  expect propose(workload, Calendar.of(2029), 10).shifts == [0, -66, 0]
 }
 
 test "an overrun makes no start too early" {
@@ -278,10 +303,6 @@ test "a resource for each of many hosts doesn't fill the memory" {
   expect shifts.chunks(3).all(host => host == [0, 0, -5])
 }
 
-fn strain(loads: [Int], capacity: Int) -> F64 {
-  F64(loads.sum(each => max(each - capacity, 0).pow(2))) / F64(capacity * capacity)
-}
-
 test "by the model, the printed schedules keep every promise and add no strain" (
   jobs: SampleJobs,
   year: SampleYear,
@@ -343,7 +364,7 @@ test "by the model, planning for overruns leaves typical runs no worse off" (
     <= typical_harm(jobs, order, year.number, 0)
 }
 
-test "where no peak is in the way, overruns give the shifts that longer runs would" (
+test "with no peak in the way, aiming at overruns alone gives the shifts that longer runs would" (
   jobs: SampleJobs,
   year: SampleYear,
   overrun: Overrun,
@@ -359,8 +380,10 @@ test "where no peak is in the way, overruns give the shifts that longer runs wou
 
   (workload, calendar) = (job_file.parse(text + tower), Calendar.of(year.number))
   longer = workload.jobs.map(job => Job { ..job, length: model.longer(job.length, overrun) })
-  expect propose(workload, calendar, overrun).shifts
-    == propose(Workload { ..workload, jobs: longer }, calendar).shifts
+  var (plan, turns) = prepare(workload, calendar, overrun, max_kept_days)
+  if overrun > 0 { plan.aim = :overruns }
+  settle(edit plan, turns, :relieve)
+  expect plan.shifts == propose(Workload { ..workload, jobs: longer }, calendar).shifts
 }
 
 fn judge_by_model(jobs: [SampleJob], order: SampleOrder, year: Int, overrun: Overrun = 0) {
@@ -393,17 +416,18 @@ fn judge_by_model(jobs: [SampleJob], order: SampleOrder, year: Int, overrun: Ove
     }
   }
 
-  var relief = 0.0
-  for (name, capacity) in capacities {
+  for (name, _) in capacities {
     week = 7 * 1440
     wide_was = model.loads(jobs, before, name, year, week)
     wide_now = model.loads(jobs, after, name, year, week)
     expect (wide_now.max() else 0) <= (wide_was.max() else 0)
     (was, now) = (wide_was[week..week + end], wide_now[week..week + end])
     expect (now.max() else 0) <= (was.max() else 0)
-    relief += strain(model.loads(jobs, before, name, year, 0, overrun), capacity)
-      - strain(model.loads(jobs, after, name, year, 0, overrun), capacity)
   }
 
-  expect cured > 0 or cured == 0 and relief > 0.0 or after == before
+  relief = [0, overrun].map(percent => {
+    ninths_of_strain(jobs, before, year, percent) - ninths_of_strain(jobs, after, year, percent)
+  })
+
+  expect (cured, relief[0], relief[1]) > (0, 0, 0) or after == before
 }

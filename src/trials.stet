@@ -1,6 +1,7 @@
 // A move of several jobs at once, which is tried out before it's made.
+import big { Integer }
 import ./chains { Goal }
-import ./plans { Plan }
+import ./plans { Change, Plan }
 import ./scores { Score }
 
 pub type Trial {
@@ -8,7 +9,11 @@ pub type Trial {
   pub readonly moved: List<Size>,  // Those whose shifts aren't the plan's.
 }
 
-pub fn Trial.new(plan: Plan) -> Trial { Trial { shifts: plan.shifts, moved: [] } }
+pub fn Trial.new(plan: Plan, take shifts: List<Int>) -> Trial {
+  moved =
+    List.filled_by(shifts.size, job => Size(job)).filter(job => shifts[job] != plan.shifts[job])
+  Trial { shifts, moved }
+}
 
 pub fn Trial.move(edit self, plan: Plan, job: Size, shift: Int) {
   require shift != plan.shifts[job]
@@ -41,21 +46,73 @@ pub fn Trial.change_without_strain(self, plan: Plan) -> Score? {
   change
 }
 
-// Makes the move if that betters the plan's score, and returns whether it did. The move has to keep
-// every promise.
-pub fn Trial.make_if_better(self, edit plan: Plan, goal: Goal) -> Bool {
-  previous = copy plan.shifts
-  before = chains.score_of(edit plan, @moved, goal)
-  move_to(edit plan, @moved, @shifts)
-  if chains.score_of(edit plan, @moved, goal).beats(before) { return true }
-  move_to(edit plan, @moved, previous)
-  false
+// Makes the move, which has to keep every promise.
+pub fn Trial.make(self, edit plan: Plan) {
+  for job in @moved { plan.lift(job, plan.spans(job)) }
+  place_all(edit plan, @moved, @shifts)
 }
 
-fn move_to(edit plan: Plan, jobs: [Size], shifts: [Int]) {
-  for job in jobs {
+// The same, but only if that betters the plan's score. Returns whether it did.
+pub fn Trial.make_if_better(self, edit plan: Plan, goal: Goal) -> Bool {
+  if plan.overrun_layout is not none and @harms_typical_runs(edit plan) { return false }
+
+  var added = @change_without_strain(plan) else panic("the move keeps every link")
+  previous = copy plan.shifts
+  before = lift_all(edit plan, @moved)
+  place_all(edit plan, @moved, @shifts)
+  after = lift_all(edit plan, @moved)
+  if goal is :relieve { added.strain = after.sub(before) }
+
+  is_better = added.beats(Score {})
+  place_all(edit plan, @moved, if is_better { @shifts } else { previous })
+  is_better
+}
+
+// Whether the year itself would have more minutes too early, or as many and more strain, at the
+// file's lengths. A score can't tell, since it also charges for what a shift carries out of the
+// year.
+fn Trial.harms_typical_runs(self, edit plan: Plan) -> Bool {
+  early = early_in_year(plan, @shifts) - early_in_year(plan, plan.shifts)
+  if early != 0 { return early > 0 }
+
+  var change = Change {}
+  for job in @moved { plan.slide(job, plan.spans(job), @shifts[job], edit change) }
+  strain = plan.layout.weigh(change.typical, plan.denominator(@moved))
+  for job in @moved {
+    plan.slide(job, plan.spans(job), plan.shifts[job], edit change)
+  }
+
+  strain.sign() > 0
+}
+
+fn early_in_year(plan: Plan, shifts: [Int]) -> Int {
+  var total = 0
+  for job, links in plan.links {
+    for link in links {
+      if link.job != job { continue }
+      total += link.early_in_year(shifts[job], shifts[link.leader])
+        else panic("the shifts keep every link")
+    }
+  }
+
+  total
+}
+
+// Returns the strain that the jobs added.
+fn lift_all(edit plan: Plan, jobs: [Size]) -> Integer {
+  denominator = plan.denominator(jobs)
+  var total = Integer.from_int(0)
+  for _, job in reverse jobs {
     spans = plan.spans(job)
     plan.lift(job, spans)
-    plan.place(job, spans, shifts[job])
+    [some(strain)] = plan.costs(job, spans, [plan.shifts[job]], denominator).numerators
+      else panic("the shifts raise no peak")
+    total = total.add(strain)
   }
+
+  total
+}
+
+fn place_all(edit plan: Plan, jobs: [Size], shifts: [Int]) {
+  for job in jobs { plan.place(job, plan.spans(job), shifts[job]) }
 }
