@@ -25,9 +25,9 @@ data Push { mover: Size, shift: Int, standard: Standard }
 // an overload out of the year.
 data Gain { push: Push, added: Score }
 
-// Each job in turn makes its best move, if any is a gain.
-pub fn push_each(edit plan: Plan, jobs: [Size], goal: Goal) {
-  prospects = chains.prospects(edit plan, jobs, goal) else return
+// Each job in turn makes its best move, if any is a gain. Returns whether any moved.
+pub fn push_each(edit plan: Plan, jobs: [Size], goal: Goal) -> Bool {
+  prospects = chains.prospects(edit plan, jobs, goal) else return false
   family = Family {
     present: prospects.present,
     open: prospects.open,
@@ -36,14 +36,17 @@ pub fn push_each(edit plan: Plan, jobs: [Size], goal: Goal) {
     denominator: plan.denominator(jobs),
   }
 
-  var trial = Trial(plan, plan.shifts)
+  var trial = Trial(plan, plan.shifts), has_moved = false
   for mover in jobs {
     for gain in find_gains(edit plan, edit trial, family, mover) {
       if set_up(edit trial, plan, family, gain.push) and trial.make_if_better(edit plan, goal) {
+        has_moved = true
         break
       }
     }
   }
+
+  has_moved
 }
 
 // Returns the mover's gains, with the best first.

@@ -135,11 +135,14 @@ fn settle(edit plan: Plan, turns: Turns, goal: Goal) {
   }
 }
 
+// Goes round the families until each has had a turn since the last move.
 fn push_all(edit plan: Plan, turns: Turns, goal: Goal) {
+  var idle = 0
   for _ in 1..=max_rounds {
-    previous = copy plan.shifts
-    for family in turns.families { pushes.push_each(edit plan, family, goal) }
-    if plan.shifts == previous { break }
+    for family in turns.families {
+      idle = if pushes.push_each(edit plan, family, goal) { 0 } else { idle + 1 }
+      if idle == turns.families.size { return }
+    }
   }
 }
 
