@@ -17,7 +17,7 @@ pub data Choices {
   reach: Reach,
 }
 
-fn Choices.for_loads(self, shift: Int) -> Int { @smallest[@reach + shift] }
+pub fn Choices.for_loads(self, shift: Int) -> Int { @smallest[@reach + shift] }
 
 pub data Plan {
   jobs: List<Job>,  // As they were first scheduled.

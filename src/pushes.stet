@@ -38,15 +38,25 @@ pub fn push_each(edit plan: Plan, jobs: [Size], goal: Goal) -> Bool {
 
   var trial = Trial(plan, plan.shifts), has_moved = false
   for mover in jobs {
-    for gain in find_gains(edit plan, edit trial, family, mover) {
-      if set_up(edit trial, plan, family, gain.push) and trial.make_if_better(edit plan, goal) {
-        has_moved = true
-        break
-      }
-    }
+    if make_best(edit plan, edit trial, family, mover) { has_moved = true }
   }
 
   has_moved
+}
+
+// Makes the best of the mover's gains that isn't refused, and returns whether there was one.
+fn make_best(edit plan: Plan, edit trial: Trial, family: Family, mover: Size) -> Bool {
+  // Thousands of a frequent job's shifts may give the same loads, and only the best can be a gain.
+  var tried = Set<List<(Size, Int)>>()
+  for gain in find_gains(edit plan, edit trial, family, mover) {
+    if set_up(edit trial, plan, family, gain.push)
+        and tried.add(trial.loads_moved(plan).sorted())
+        and trial.make_if_better(edit plan, family.goal) {
+      return true
+    }
+  }
+
+  false
 }
 
 // Returns the mover's gains, with the best first.

@@ -46,6 +46,15 @@ pub fn Trial.change_without_strain(self, plan: Plan) -> Score? {
   change
 }
 
+// Returns the jobs whose loads it would move, and where to. A frequent job's may stay as they are.
+pub fn Trial.loads_moved(self, plan: Plan) -> List<(Size, Int)> {
+  @moved.filter_map(job => {
+    (from, to) =
+      (plan.choices[job].for_loads(plan.shifts[job]), plan.choices[job].for_loads(@shifts[job]))
+    if from == to or plan.jobs[job].uses.is_empty() { none } else { (job, to) }
+  })
+}
+
 // Makes the move, which has to keep every promise.
 pub fn Trial.make(self, edit plan: Plan) {
   for job in @moved { plan.lift(job, plan.spans(job)) }
@@ -58,13 +67,15 @@ pub fn Trial.make_if_better(self, edit plan: Plan, goal: Goal) -> Bool {
 
   var added = @change_without_strain(plan) else panic("the move keeps every link")
   previous = copy plan.shifts
-  before = lift_all(edit plan, @moved)
-  place_all(edit plan, @moved, @shifts)
-  after = lift_all(edit plan, @moved)
+  loaded = @loads_moved(plan).map(((job, _)) => job)
+  before = lift_all(edit plan, loaded)
+  place_all(edit plan, loaded, @shifts)
+  after = lift_all(edit plan, loaded)
   if goal is :relieve { added.strain = after.sub(before) }
 
   is_better = added.beats(Score {})
-  place_all(edit plan, @moved, if is_better { @shifts } else { previous })
+  place_all(edit plan, loaded, if is_better { @shifts } else { previous })
+  if is_better { plan.shifts = @shifts }
   is_better
 }
 
