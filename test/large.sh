@@ -65,3 +65,16 @@ for options in '--year 1' '--year 9999' '--year 9999 --overrun 100'; do
   "$PROGRAM" extreme_chain $options > out
   expect_line '^  endless +yearly +367d -> 367d +525600 -> 525600$'
 done
+
+# Orders can only get clear by pushing 1,000 reports, which also come after rates.
+awk 'BEGIN {
+  print "resource db 1"
+  print "job billing 0 0 * * * takes=1h uses=db pinned"
+  print "job orders 0 0 * * * takes=30m uses=db move=+2h"
+  print "job rates 0 0 * * * takes=30m move=+2h"
+  for (j = 0; j < 1000; j++) print "job report" j, "30 0 * * * takes=10m move=+2h after=orders,rates"
+}' > reports
+timeout 60 "$PROGRAM" reports --year 2027 > out
+[ "$(grep -c ' 1h later ' out)" = 1001 ]
+timeout 60 "$PROGRAM" reports --year 2027 --overrun 20 > out
+[ "$(grep -c ' 1h12m later ' out)" = 1001 ]
