@@ -55,9 +55,10 @@ also hold when a chain moves, an early start is cured or room is left for overru
   resources. So it may trade a short, tall pileup for longer, lower ones. Of equally good shifts it
   takes the smallest, and then the later. It goes over the jobs at most 20 times for each of the two,
   and then at most 20 times more to try each move with its pushes.
-- A pushed job goes the same way as the job that moves, until it's no more too early than it is at
-  that point in the search, or than it was in the file. Both are tried. It goes on past a shift that
-  isn't offered, or that would raise a peak with jobs that are pinned or that no links join it to.
+- A pushed job goes the same way as the job that moves, until runs follow the same runs as before,
+  and are no more too early than at that point in the search, or than in the file. Both are tried. It
+  goes on past a shift that isn't offered, or that would raise a peak with jobs that are pinned or
+  that no links join it to.
 - With `--overrun`, the overloads of the longer runs are weighed in the same way, but only settle
   ties in those of typical runs. They count for more than the size of a shift.
 - Rule 13 is about the sum over all resources, so one may be worse off if another gains as much. It

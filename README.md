@@ -7,6 +7,10 @@ a report, and changes no file.
 Its promises are about the one year that it examines, so **run it again for each year.** Weekdays fall
 on other dates in the next one, and it may have a February 29.
 
+**`move=` counts from the schedule in the file,** so allowances add up if you copy revised schedules
+in and spread them again. A job at 00:00 with `move=+20m` may go to 00:20, and the next time to 00:40.
+To avoid that, keep the first schedules in the job file.
+
 ## Running it
 You need a C compiler and glibc, whose `timegm` makes the calendar. Keep `spread.foreign` in the same
 folder as the program.
@@ -154,8 +158,8 @@ would exit with 2. If the search failed another, it would crash. Either way it w
   told apart.
 
 **Only tested:**
-- Reading the file, including which numbers a field's text lists, which jobs `after=` names, and
-  refusing a resource that's declared twice or a circle of jobs.
+- Reading the file, including where its lines and comments end, which numbers a field's text lists,
+  which jobs `after=` names, and refusing a resource that's declared twice or a circle of jobs.
 - Looking up how much of a resource a job holds, which the proofs about loads rely on.
 - That timegm's answers pass the check, and that its first weekday is right. This is tried for each
   year of a 400-year cycle.
@@ -163,8 +167,10 @@ would exit with 2. If the search failed another, it would crash. Either way it w
   help, and stays within its memory. It may miss the best arrangement.
 - That it cures early starts first, and moves chains together and no further than is needed. On plain
   chains of four daily jobs, its answer is compared with the best of all arrangements.
-- That it leaves room for overruns, and that `--overrun 0` changes nothing. The plain chains are
-  tried with overruns too.
+- That no one move and its pushes would improve the proposal. Every such move is tried on generated
+  pipelines of 21 daily jobs.
+- That it leaves room for overruns, that typical runs are no worse off for it, and that `--overrun 0`
+  changes nothing. The plain chains and the pipelines are tried with overruns too.
 - Writing the report: that each section is about the right schedules, the names of a pileup's jobs,
   each resource's overloaded time, the total of runs, the order of the early starts, and how dates
   and schedules are written.
@@ -172,10 +178,25 @@ would exit with 2. If the search failed another, it would crash. Either way it w
 On generated jobs, the runs, the loads, the revised schedules and the report's pileups, resources,
 early starts and self-overlaps are compared with a slow model, which uses a separate calendar and cron.
 
-A thousand daily jobs take a few seconds, alone or in chains of five. Chains that may move a day or
-more, on resources that stay overloaded, took 25 to 45 seconds. A heavily overloaded mix, with frequent
-jobs and allowances of up to a day, took under a second for 100 jobs, 5 for 400 and 16 for 1,000. Each
-resource adds 10 to 30 ms, and the loads never take more than about 300 MB, however many resources
-there are. With `--overrun`, most files take two or three times as long. Those that are too tight for
-the overruns take longer still: a thousand daily jobs took 14 to 20 seconds, and the chains that may
-move a day took two minutes.
+## How long it takes
+| File | Without an overrun | With `--overrun 10` |
+|-|-|-|
+| A handful of jobs | 0.1 s | 0.2 s |
+| 100 hosts, each with a resource, a check every minute and a chain of three | 5 s | 11 s |
+| 200 such hosts | 11 s | 25 s |
+| 1,000 daily jobs, too tight for the overruns | 1 s | 5 s |
+| The same in chains of five | 1.5 s | 17 s |
+| Such chains that may move a day, on resources that stay overloaded | 16 s | 2.5 minutes |
+| The same if they may move a week | 45 s | 4 minutes |
+| 300 daily jobs that are all linked together, and stay overloaded | 20 to 30 s | 1 minute |
+| A heavily overloaded mix of 100, with frequent jobs and allowances of up to a day | 1 s | 6 s |
+| Such a mix of 400 | 8 s | 45 s |
+| Such a mix of 1,000 | 25 s | 3 minutes |
+
+So `--overrun` takes two or three times as long for most files, and up to about twelve times for large
+ones that stay overloaded. Each resource adds 10 to 50 ms.
+
+The loads never take more than about 300 MB, since days that are alike share theirs. That's room for
+thousands of resources with daily or weekly jobs, but only for about 60 that have no two days alike,
+as with a run that lasts all year, or 30 with `--overrun`. More make the search slower: the 100 hosts
+with such a run on each took 15 s, and 3.5 minutes with `--overrun 10`.
