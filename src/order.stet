@@ -23,6 +23,21 @@ spec fn is_early(job: Job, leader: Job, calendar: Calendar, start: Int) -> Bool 
   any minutes: Int { is_early_by(job, leader, calendar, start, minutes) }
 }
 
+// How many minutes too early its run at `start` is. That's 0 if it's in time, or there's no run.
+spec fn early_by(job: Job, leader: Job, calendar: Calendar, start: Int) -> Int {
+  claim result == 0 or is_early_by(job, leader, calendar, start, result)
+  claim every minutes: Int {
+    not is_early_by(job, leader, calendar, start, minutes) or result == minutes
+  }
+
+  all = range_list(1, leader.length + job.gap + 1)
+  prove every minutes: Int {
+    not is_early_by(job, leader, calendar, start, minutes) or all.get(minutes - 1) == minutes
+  }
+
+  all.first_where(minutes => is_early_by(job, leader, calendar, start, minutes)) else 0
+}
+
 // How long after a leader's run starts the job's may.
 pub fn wait(job: Job, leader: Job) -> Size { leader.length + job.gap }
 
@@ -190,8 +205,9 @@ fn keeps_link(job: Move, leader: Move, calendar: Calendar) -> Bool {
   true
 }
 
-// Of a job's runs in the year, the most that one is too early for a leader, and how many are.
-pub data Earliness { most: Size = 0, times: Size = 0 }
+// Of a job's runs in the year, the most that one is too early for a leader, how many are, and by
+// how many minutes in all.
+pub data Earliness { most: Size = 0, times: Size = 0, in_all: Size = 0 }
 
 // Whether `found` sums up the runs from the start of the year up to `end`.
 spec fn is_earliness(
@@ -202,6 +218,7 @@ spec fn is_earliness(
   end: Int,
 ) -> Bool {
   found.times == range_list(0, end).count(start => is_early(job, leader, calendar, start))
+    and found.in_all == range_list(0, end).sum(start => early_by(job, leader, calendar, start))
     and (found.most == 0) == (found.times == 0)
     and (found.most == 0
       or any start in 0..end { is_early_by(job, leader, calendar, start, found.most) })
@@ -251,11 +268,36 @@ fn earliness(job: Job, leader: Job, calendar: Calendar) -> Earliness {
     proof timely_runs_add_nothing(found, job, leader, calendar, end, start)
     spec end = start + 1
     prove is_early_by(job, leader, calendar, start, minutes)
-    found = Earliness { most: max(found.most, minutes), times: found.times + 1 }
+    found = Earliness {
+      most: max(found.most, minutes),
+      times: found.times + 1,
+      in_all: found.in_all + minutes,
+    }
   }
 
   proof timely_runs_add_nothing(found, job, leader, calendar, end, calendar.length)
   found
+}
+
+pub spec fn early_in_all(jobs: [Job], calendar: Calendar) -> Int {
+  jobs.sum(job => job.leaders.sum(at => early_for(job, jobs.get(at), calendar)))
+}
+
+spec fn early_for(job: Job, named: Job?, calendar: Calendar) -> Int {
+  leader = named else return 0
+  range_list(0, calendar.length).sum(start => early_by(job, leader, calendar, start))
+}
+
+// Returns the minutes too early of all of the year's runs, for all of their leaders.
+pub fn minutes_too_early(jobs: [Job], calendar: Calendar) -> Int {
+  claim result == early_in_all(jobs, calendar)
+
+  var total = 0
+  for job in jobs {
+    for leader in job.leaders { total += earliness(job, jobs[leader], calendar).in_all }
+  }
+
+  total
 }
 
 // A job that starts too early for a leader, as scheduled or as revised.
