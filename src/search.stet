@@ -5,6 +5,7 @@
 import ./calendar { Calendar }
 import ./chains { Goal }
 import ./groups
+import ./harm { is_no_worse }
 import ./jobs { Job, Overrun, Workload }
 import ./layout { Layout }
 import ./links
@@ -36,6 +37,17 @@ pub fn propose(workload: Workload, calendar: Calendar, overrun: Overrun = 0) -> 
 
   Proposal.checked(workload, find_shifts(workload, calendar, overrun, max_kept_days), calendar)
     else panic("the search broke a promise")
+}
+
+// Nobody who asks for a safety margin gets schedules that are worse on an ordinary night than those
+// that they'd get by not asking.
+pub proof fn typical_runs_come_first(workload: Workload, calendar: Calendar, overrun: Overrun) {
+  claim is_no_worse(
+    propose(workload, calendar, overrun).after.jobs,
+    propose(workload, calendar).after.jobs,
+    workload.resources,
+    calendar,
+  )
 }
 
 fn find_shifts(
