@@ -17,51 +17,65 @@ pub type Layout {
   overrun: Overrun,
   jobs: List<Job>,     // As they were first scheduled, with the overrun in their lengths.
   shifts: List<Int?>,  // There's none for a job that is lifted.
-  limits: Map<Text, Limits>,
-  kinds: Map<Text, List<Size>>,  // The kind of each day, for each resource.
-  kept: Map<Text, Usage>,
-  spare_days: Int,  // How many more days' loads there's room to keep.
-  rng: random.Rng,
+  limits: Map<Text, Limits> = Map(),
+  kinds: Map<Text, List<Size>> = Map(),  // The kind of each day, for each resource.
+  kept: Map<Text, Usage> = Map(),
+  kept_days: Int = 0,
+  max_kept_days: Size,  // How many days' loads there's room to keep.
+  rng: random.Rng = random.new(0),
 }
 
-// Only the resources of the jobs in `moving` can be asked about. With an overrun its loads have no
-// ceilings, since the promise about peaks is for the file's lengths.
+// Only the resources of the jobs in `moving` can be asked about.
 pub fn Layout.new(
   workload: Workload,
   moving: [Size],
   calendar: Calendar,
-  overrun: Overrun,
   max_kept_days: Size,
 ) -> Layout {
   needed = Set.of(moving.flat_map(index => workload.jobs[index].uses.keys()))
-  jobs = workload.jobs.map(job => Job { ..job, length: with_overrun(job.length, overrun) })
   var layout = Layout {
     calendar,
-    overrun,
-    jobs,
-    shifts: List.filled(jobs.size, some(0)),
-    limits: Map(),
-    kinds: Map(),
-    kept: Map(),
-    spare_days: max_kept_days,
-    rng: random.new(0),
+    overrun: 0,
+    jobs: workload.jobs,
+    shifts: List.filled(workload.jobs.size, some(0)),
+    max_kept_days,
   }
 
   for resource in workload.resources {
     if not needed.has(resource.name) { continue }
     loads = layout.loads(resource.name)
-    limits = if overrun == 0 {
-      Limits(resource.capacity, loads, farthest_shift)
-    } else {
-      Limits.without_ceilings(resource.capacity)
-    }
-
-    layout.limits[resource.name] = limits
-    layout.kinds[resource.name] = kinds_of_days(jobs, resource.name, calendar)
-    layout.keep(resource.name, layout.usage_of(resource.name, loads))
+    layout.add(resource.name, Limits(resource.capacity, loads, farthest_shift), loads)
   }
 
   layout
+}
+
+// Returns the same layout with longer runs, and gives it half of the room. Its loads have no
+// ceilings, since the promise about peaks is for the file's lengths.
+pub fn Layout.split_off(edit self, overrun: Overrun) -> Layout {
+  require @overrun == 0
+
+  @max_kept_days /= 2
+  @make_room()
+  var longer = Layout {
+    calendar: @calendar,
+    overrun,
+    jobs: @jobs.map(job => Job { ..job, length: with_overrun(job.length, overrun) }),
+    shifts: @shifts,
+    max_kept_days: @max_kept_days,
+  }
+
+  for name, limits in @limits {
+    longer.add(name, Limits.without_ceilings(limits.capacity), longer.loads(name))
+  }
+
+  longer
+}
+
+fn Layout.add(edit self, resource: Str, limits: Limits, loads: [Int]) {
+  @limits[resource] = limits
+  @kinds[resource] = kinds_of_days(@jobs, resource, @calendar)
+  @keep(resource, @usage_of(resource, loads))
 }
 
 fn Layout.loads(self, resource: Str) -> List<Int> {
@@ -82,16 +96,19 @@ fn Layout.usage_of(self, resource: Str, loads: [Int]) -> Usage {
 
 fn Layout.work_out(self, resource: Str) -> Usage { @usage_of(resource, @loads(resource)) }
 
-// It makes room by dropping others at random. The search goes round the jobs, so the oldest would
-// be the next that's needed.
 fn Layout.keep(edit self, resource: Str, take usage: Usage) {
-  @spare_days -= usage.days_held()
-  while @spare_days < 0 and @rng.choice(@kept.keys()) is some(other) {
-    @spare_days += @kept[other].days_held()
+  @kept_days += usage.days_held()
+  @make_room()
+  @kept[resource] = usage
+}
+
+// It drops usages at random. The search goes round the jobs, so the oldest would be the next that's
+// needed.
+fn Layout.make_room(edit self) {
+  while @kept_days > @max_kept_days and @rng.choice(@kept.keys()) is some(other) {
+    @kept_days -= @kept[other].days_held()
     @kept.swap_remove(other)
   }
-
-  @kept[resource] = usage
 }
 
 fn Layout.with_usage<R: Owned>(self, resource: Str, look: fn(Usage) -> R) -> R {

@@ -24,8 +24,8 @@ pub data Plan {
   choices: List<Choices>,
   links: List<List<Frozen<Link>>>,
   shifts: List<Int>,
-  layout: Layout,           // With the file's lengths, by which no peak may rise.
-  overrun_layout: Layout?,  // With the longer runs, if any are planned for.
+  layout: Layout,                  // With the file's lengths, by which no peak may rise.
+  overrun_layout: Layout? = none,  // With the longer runs, once room is being left for them.
   aim: Aim = :typical,
 }
 
@@ -82,7 +82,7 @@ pub data Change { typical: Slides = Slides {}, overrun: Slides = Slides {} }
 pub fn Plan.slide(edit self, job: Size, spans: Spans, shift: Int, edit change: Change) {
   for_loads = @choices[job].for_loads(shift)
   @layout.slide(job, @jobs[job], spans.typical, for_loads, edit change.typical)
-  if @aim is not :typical and edit @overrun_layout is some(layout) {
+  if edit @overrun_layout is some(layout) {
     layout.slide(job, @jobs[job], spans.overrun, for_loads, edit change.overrun)
   }
 }

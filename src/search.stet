@@ -30,6 +30,9 @@ const effort_per_round = 2_000_000
 // The jobs that can move, in the order that they're tried: alone, in groups and in families.
 data Turns { movers: List<Size>, groups: List<List<Size>>, families: List<List<Size>> }
 
+// Where the search without overruns ended, and its shifts from before it relieved any overload.
+data PlainSearch { plan: Plan, turns: Turns, cured: List<Int> }
+
 // It leaves what room it can for every run to have this `overrun`, but never at a cost to runs of
 // the file's lengths, which the proposal keeps.
 pub fn propose(workload: Workload, calendar: Calendar, overrun: Overrun = 0) -> Proposal {
@@ -56,20 +59,24 @@ fn find_shifts(
   overrun: Overrun,
   max_kept: Size,
 ) -> List<Int> {
-  var (plan, turns) = prepare(workload, calendar, overrun, max_kept)
+  var search = search_plainly(workload, calendar, max_kept)
+  if overrun > 0 {
+    leave_room(edit search.plan, search.turns, search.cured, overrun)
+  }
+
+  search.plan.shifts
+}
+
+// It isn't told of any overrun, so that every percentage starts from the very same proposal.
+fn search_plainly(workload: Workload, calendar: Calendar, max_kept: Size) -> PlainSearch {
+  var (plan, turns) = prepare(workload, calendar, max_kept)
   improve(edit plan, turns, :cure)
   cured = copy plan.shifts
   improve(edit plan, turns, :relieve)
-  if overrun > 0 { leave_room(edit plan, turns, cured) }
-  plan.shifts
+  PlainSearch { plan, turns, cured }
 }
 
-fn prepare(
-  workload: Workload,
-  calendar: Calendar,
-  overrun: Overrun,
-  max_kept: Size,
-) -> (Plan, Turns) {
+fn prepare(workload: Workload, calendar: Calendar, max_kept: Size) -> (Plan, Turns) {
   jobs = workload.jobs
   all_links = links.links_by_job(jobs, jobs.map(reach_of), calendar)
   choices =
@@ -86,18 +93,12 @@ fn prepare(
     families: groups.families(all_links, can_move),
   }
 
-  kept_by_each = if overrun == 0 { max_kept } else { max_kept / 2 }
   plan = Plan {
     jobs,
     choices,
     links: all_links,
     shifts: List.filled(jobs.size, 0),
-    layout: Layout(workload, movers, calendar, 0, kept_by_each),
-    overrun_layout: if overrun == 0 {
-      none
-    } else {
-      Layout(workload, movers, calendar, overrun, kept_by_each)
-    },
+    layout: Layout(workload, movers, calendar, max_kept),
   }
 
   (plan, turns)
@@ -110,7 +111,9 @@ fn improve(edit plan: Plan, turns: Turns, goal: Goal) {
 
 // The plan comes with the shifts that are proposed without overruns. Only `make_if_better` changes
 // them, and it never leaves typical runs worse off.
-fn leave_room(edit plan: Plan, turns: Turns, cured: [Int]) {
+fn leave_room(edit plan: Plan, turns: Turns, cured: [Int], overrun: Overrun) {
+  plan.overrun_layout = plan.layout.split_off(overrun)
+
   // Jobs that are back to back can seldom make room one at a time, so it also starts afresh.
   plan.aim = :overruns
   roomy = settled_from(edit plan, turns, cured)

@@ -384,8 +384,9 @@ test "with no peak in the way, aiming at overruns alone gives the shifts that lo
 
   (workload, calendar) = (job_file.parse(text + tower), Calendar.of(year.number))
   longer = workload.jobs.map(job => Job { ..job, length: model.longer(job.length, overrun) })
-  var (plan, turns) = prepare(workload, calendar, overrun, max_kept_days)
-  if overrun > 0 { plan.aim = :overruns }
+  var (plan, turns) = prepare(workload, calendar, max_kept_days)
+  plan.overrun_layout = plan.layout.split_off(overrun)
+  plan.aim = :overruns
   settle(edit plan, turns, :relieve)
   expect plan.shifts == propose(Workload { ..workload, jobs: longer }, calendar).shifts
 }
