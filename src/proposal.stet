@@ -74,11 +74,10 @@ pub fn Proposal.checked(before: Workload, shifts: [Int], calendar: Calendar) -> 
     identical(proposal.before, before)
       and proposal.calendar == calendar
       and proposal.shifts == shifts
+      and identical(some(proposal.after.jobs), all_moved(before.jobs, shifts, calendar))
   }
 
-  var jobs = List<Job>()
-  for at, job in before.jobs { jobs.push(try moved(job, shifts[at], calendar)) }
-
+  jobs = try all_moved(before.jobs, shifts, calendar)
   for resource in before.resources {
     if raises_peak(before.jobs, jobs, resource.name, calendar, 0) { return none }
     if raises_peak(before.jobs, jobs, resource.name, calendar, farthest_shift) { return none }
@@ -86,6 +85,19 @@ pub fn Proposal.checked(before: Workload, shifts: [Int], calendar: Calendar) -> 
 
   if not keeps_order(before.jobs, jobs, shifts, calendar) { return none }
   Proposal { calendar, before, after: Workload { resources: before.resources, jobs }, shifts }
+}
+
+// The same, but it only checks the promises about each job by itself.
+pub fn all_moved(before: [Job], shifts: [Int], calendar: Calendar) -> List<Job>? {
+  require shifts.size == before.size
+  claim if result is some(after) {
+    after.size == before.size
+      and every at in 0..before.size { is_fair_move(before[at], after[at], shifts[at], calendar) }
+  }
+
+  var jobs = List<Job>()
+  for at, job in before { jobs.push(try moved(job, shifts[at], calendar)) }
+  jobs
 }
 
 fn moved(job: Job, shift: Int, calendar: Calendar) -> Job? {

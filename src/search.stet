@@ -5,12 +5,12 @@
 import ./calendar { Calendar }
 import ./chains { Goal }
 import ./groups
-import ./harm { is_no_worse }
+import ./harm { is_as_good, is_no_worse }
 import ./jobs { Job, Overrun, Workload }
 import ./layout { Layout }
 import ./links
 import ./plans { Choices, Plan }
-import ./proposal { Proposal, Reach, farthest_shift }
+import ./proposal { Proposal, Reach, all_moved, farthest_shift }
 import ./pushes
 import ./trials { Trial }
 
@@ -33,38 +33,48 @@ data Turns { movers: List<Size>, groups: List<List<Size>>, families: List<List<S
 // Where the search without overruns ended, and its shifts from before it relieved any overload.
 data PlainSearch { plan: Plan, turns: Turns, cured: List<Int> }
 
+// The shifts without an overrun, and with it.
+data Found { plain: List<Int>, planned: List<Int> }
+
 // It leaves what room it can for every run to have this `overrun`, but never at a cost to runs of
 // the file's lengths, which the proposal keeps.
 pub fn propose(workload: Workload, calendar: Calendar, overrun: Overrun = 0) -> Proposal {
   claim identical(result.before, workload) and result.calendar == calendar
 
-  Proposal.checked(workload, find_shifts(workload, calendar, overrun, max_kept_days), calendar)
-    else panic("the search broke a promise")
+  found = find_shifts(workload, calendar, overrun, max_kept_days)
+  planned =
+    Proposal.checked(workload, found.planned, calendar) else panic("the search broke a promise")
+  if found.planned == found.plain { return planned }
+
+  plain = all_moved(workload.jobs, found.plain, calendar) else panic("the search broke a promise")
+  if not is_as_good(planned.after.jobs, plain, workload.resources, calendar) {
+    panic("leaving room made typical runs worse off")
+  }
+
+  planned
 }
 
 // Nobody who asks for a safety margin gets schedules that are worse on an ordinary night than those
 // that they'd get by not asking.
 pub proof fn typical_runs_come_first(workload: Workload, calendar: Calendar, overrun: Overrun) {
-  claim is_no_worse(
-    propose(workload, calendar, overrun).after.jobs,
-    propose(workload, calendar).after.jobs,
-    workload.resources,
-    calendar,
-  )
+  claim if propose(workload, calendar, overrun) returns planned {
+    if propose(workload, calendar) returns plain {
+      is_no_worse(planned.after.jobs, plain.after.jobs, workload.resources, calendar)
+    }
+  }
 }
 
-fn find_shifts(
-  workload: Workload,
-  calendar: Calendar,
-  overrun: Overrun,
-  max_kept: Size,
-) -> List<Int> {
+fn find_shifts(workload: Workload, calendar: Calendar, overrun: Overrun, max_kept: Size) -> Found {
+  claim result.plain == search_plainly(workload, calendar, max_kept).plan.shifts
+  claim if overrun == 0 { result.planned == result.plain }
+
   var search = search_plainly(workload, calendar, max_kept)
+  plain = copy search.plan.shifts
   if overrun > 0 {
     leave_room(edit search.plan, search.turns, search.cured, overrun)
   }
 
-  search.plan.shifts
+  Found { plain, planned: search.plan.shifts }
 }
 
 // It isn't told of any overrun, so that every percentage starts from the very same proposal.
