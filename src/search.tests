@@ -277,12 +277,50 @@ test "the shifts don't depend on how many usages are kept" (jobs: SampleJobs, ye
 test "nor do they with an overrun" (jobs: SampleJobs, order: SampleOrder, overrun: Overrun) {
   set_time_limit(480s)
 
-  // With so little room, loads are worked out again for each shift of a push, so a day is too many.
+  // With so little room, loads are worked out again for each shift of a push. So allowances of a
+  // day are left to the three small files below.
   nearer =
     jobs.map(job => SampleJob { ..job, move: if job.move is :day { :hour } else { job.move } })
   (workload, calendar) = (job_file.parse(file_of(nearer, order)), Calendar.of(2027))
   expect find_shifts(workload, calendar, overrun, 2)
     == find_shifts(workload, calendar, overrun, max_kept_days)
+}
+
+// Returns the shifts for 10% overruns, which have to be the same with room for almost no loads.
+fn shifts_however_many_are_kept(jobs: Str) -> List<Int> {
+  (workload, calendar) =
+    (job_file.parse("resource db 1\nresource net 3\n{jobs}"), Calendar.of(2027))
+  found = find_shifts(workload, calendar, 10, max_kept_days)
+  expect find_shifts(workload, calendar, 10, 2) == found
+  found.planned
+}
+
+test "however many usages are kept, jobs that may move a day leave room on other days" {
+  expect shifts_however_many_are_kept("""
+    job a 0 0 * * tue takes=20h uses=db,net:3 pinned
+    job b 0 0 * * tue takes=20h uses=db       move=+1d
+    job c 0 0 * * tue takes=20h uses=net      move=-1d
+    """)
+    == [0, 1320, -1320]
+}
+
+test "however many usages are kept, a job that may move a day pushes the next as far" {
+  expect shifts_however_many_are_kept("""
+    job a 0 6 * * tue takes=20h uses=db     pinned
+    job b 0 6 * * tue takes=1h  uses=db,net move=+1d
+    job c 0 7 * * tue takes=1h  uses=net:3  move=1d after=b
+    """)
+    == [0, 1320, 1326]
+}
+
+test "however many usages are kept, a cure that takes most of a day leaves what room it can" {
+  // At 09:48, b's overrun ends just as a starts again. Going later would gain nothing.
+  expect shifts_however_many_are_kept("""
+    job a 0 12 * * * takes=21h uses=db       pinned
+    job b 0 13 * * * takes=2h  uses=db,net:2 move=1d after=a
+    job c 0 0 1 * *  takes=1d  uses=net:2    move=1d
+    """)
+    == [0, 1248, 0]
 }
 
 // A year of one resource's loads takes over 4 MB, if a run that lasts all year makes each day its
