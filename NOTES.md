@@ -23,8 +23,8 @@ also hold when a chain moves, an early start is cured or room is left for overru
 11. All of a file outside its comments is read, or the file is refused.
 12. No proposal stops short of a gain that one move and its pushes would make, unless the search has
     used up its rounds.
-13. Planning for overruns never leaves typical runs worse off than not planning for them, by minutes
-    too early and then by overloads.
+13. For every file and percentage, the proposal with `--overrun` is at least as good for typical runs
+    as the one that leaving the option out gives, by minutes too early and then by overloads.
 
 ## Other rules
 - A run holds its resources from its first minute until its length has passed, so another may start

@@ -109,8 +109,9 @@ longer length is rounded up to a whole minute, and is at most 366 days. So with 
 counts as 50m.
 
 Typical runs come first. At the file's lengths, the proposal is at least as good as the one without
-`--overrun`, by minutes too early and then by overloads. Within that, it leaves what room it can after
-each run, and may move a job that only an overrun would overload.
+`--overrun`, by minutes too early and then by overloads. That's checked on every run, so there's no need
+to run it both ways. Within that, it leaves what room it can after each run, and may move a job that
+only an overrun would overload.
 
 Early starts are judged by `takes=`, since `gap=` is their margin. So are the promise about peaks and
 every figure in the report, and an overload or a self-overlap that needs an overrun isn't listed. The
@@ -143,8 +144,8 @@ says. Nothing is proved about the loads on a night when runs overrun, even with 
   With 0 it's unchanged.
 - A proposal changes only schedules. Even with `--overrun`, its jobs keep the file's lengths.
 
-**Checked on every run.** It's proved that no calendar or proposal can be made without passing these
-checks, and that the checks mean what is said here. If timegm's answers failed the first, the program
+**Checked on every run.** It's proved that no calendar is made and no proposal is given without passing
+these checks, and that they mean what is said here. If timegm's answers failed the first, the program
 would exit with 2. If the search failed another, it would crash. Either way it would print no report.
 - The calendar has each real date once, in order, and no other. Its weekdays follow one another.
 - A pinned job keeps its schedule.
@@ -156,6 +157,10 @@ would exit with 2. If the search failed another, it would crash. Either way it w
 - Each run that starts in the year, before or after it moves, follows the same run as before, and is
   no more too early. Followed runs from more than 400 days before the year are long over, and aren't
   told apart.
+- With any `--overrun`, typical runs are no worse off than in the proposal that you'd get without it.
+  The year's runs are too early by fewer minutes in all, or by as many and its overloads weigh no more.
+  Their weight is the square of the load above capacity, as a share of capacity, summed over the year's
+  minutes and all resources. So one resource may be worse off if another gains as much.
 
 **Only tested:**
 - Reading the file, including where its lines and comments end, which numbers a field's text lists,
@@ -169,8 +174,8 @@ would exit with 2. If the search failed another, it would crash. Either way it w
   chains of four daily jobs, its answer is compared with the best of all arrangements.
 - That no one move and its pushes would improve the proposal. Every such move is tried on generated
   pipelines of 21 daily jobs.
-- That it leaves room for overruns, that typical runs are no worse off for it, and that `--overrun 0`
-  changes nothing. The plain chains and the pipelines are tried with overruns too.
+- That it leaves room for overruns, and that `--overrun 0` changes nothing. The plain chains and the
+  pipelines are tried with overruns too.
 - Writing the report: that each section is about the right schedules, the names of a pileup's jobs,
   each resource's overloaded time, the total of runs, the order of the early starts, and how dates
   and schedules are written.
