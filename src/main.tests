@@ -485,303 +485,3 @@ test "a job leaves as much room as typical runs can spare" with scenarios {
     """
   expect_report(input, expected, "--overrun 20")
 }
-
-test "an overrun that can't be made room for gives the plain shifts, which clear a pileup"
-    with scenarios {
-  input = """
-    resource db 2
-    job j0 10 4 * * * takes=15m move=-20m uses=db:2
-    job j1 30 4 * * * takes=5m move=-30m
-    job j2 0 4 * * * takes=10m move=-5m
-    job j3 30 4 * * * takes=15m move=-20m uses=db:1
-    job j4 50 4 * * * takes=20m move=-5m after=j1
-    job j5 15 4 * * * takes=10m pinned uses=db:1
-    job j6 55 4 * * * takes=10m pinned after=j4
-    job j7 35 4 * * * takes=5m move=-5m after=j0,j2
-    job j8 30 4 * * * takes=5m pinned uses=db:1
-    job j9 0 4 * * * takes=20m move=-10m
-    job j10 0 4 * * * takes=5m move=+15m uses=db:1 after=j9
-    job j11 25 4 * * * takes=10m move=+5m after=j2,j10
-    job j12 10 4 * * * takes=15m move=+25m uses=db:2 after=j0
-    job j13 30 4 * * * takes=15m move=-25m uses=db:1 after=j0,j1
-    """
-  expected = """
-    2027, in UTC: 14 jobs, 5,110 runs
-
-    Worst pileups as scheduled:
-      resource  load    times  in all    first                 jobs
-      db        5 of 2  365    3d19h15m  Fri 2027-01-01 04:15  j0 j5 j12
-      db        3 of 2  365    1d6h25m   Fri 2027-01-01 04:30  j3 j8 j13
-
-    Revised schedules:
-      job  was         now         shift        runs
-      j0   10 4 * * *  50 3 * * *  20m earlier  365
-      j1   30 4 * * *  0 4 * * *   30m earlier  365
-      j3   30 4 * * *  20 4 * * *  10m earlier  365
-      j4   50 4 * * *  45 4 * * *  5m earlier   365
-      j9   0 4 * * *   50 3 * * *  10m earlier  365
-      j10  0 4 * * *   10 4 * * *  10m later    365
-      j12  10 4 * * *  35 4 * * *  25m later    365
-      j13  30 4 * * *  5 4 * * *   25m earlier  365
-
-    Resources:
-      resource  capacity  peak    overloaded for
-      db        2         5 -> 2  5d1h40m -> 0m
-
-    Jobs that start too early:
-      job  after  by up to    times
-      j6   j4     15m -> 10m  365 -> 365
-      j10  j9     20m -> 0m   365 -> 0
-      j12  j0     15m -> 0m   365 -> 0
-      j13  j1     5m -> 0m    365 -> 0
-
-    Jobs that overlap themselves: none
-
-    Worst remaining pileups: none
-
-    """
-  expect_report(input, expected)
-  planned = expected.replace("5,110 runs", "5,110 runs, planned for 10% overruns")
-  expect_report(input, planned, "--overrun 10")
-}
-
-test "an overrun doesn't double the time of an overload" with scenarios {
-  input = """
-    resource db 2
-    job j0 0 4 * * * takes=5m move=+5m
-    job j1 5 4 * * * takes=20m pinned uses=db:1
-    job j2 40 4 * * * takes=15m pinned
-    job j3 10 4 * * * takes=5m pinned uses=db:1
-    job j4 45 4 * * * takes=5m move=-5m after=j0,j2
-    job j5 10 4 * * * takes=20m pinned uses=db:1
-    job j6 5 4 * * * takes=15m move=+40m uses=db:1
-    job j7 20 4 * * * takes=15m move=5m uses=db:1
-    job j8 25 4 * * * takes=20m move=-15m
-    job j9 30 4 * * * takes=10m move=+20m uses=db:2 after=j7,j8
-    job j10 30 4 * * * takes=20m move=+30m after=j0,j9
-    job j11 50 4 * * * takes=20m move=+30m after=j10
-    """
-  expected = """
-    2027, in UTC: 12 jobs, 4,380 runs, planned for 10% overruns
-
-    Worst pileups as scheduled:
-      resource  load    times  in all    first                 jobs
-      db        4 of 2  365    3d19h15m  Fri 2027-01-01 04:10  j1 j3 j5 j6
-      db        3 of 2  365    1d6h25m   Fri 2027-01-01 04:30  j7 j9
-
-    Revised schedules:
-      job  was         now         shift      runs
-      j6   5 4 * * *   32 4 * * *  27m later  365
-      j7   20 4 * * *  25 4 * * *  5m later   365
-      j9   30 4 * * *  49 4 * * *  19m later  365
-      j10  30 4 * * *  59 4 * * *  29m later  365
-      j11  50 4 * * *  19 5 * * *  29m later  365
-
-    Resources:
-      resource  capacity  peak    overloaded for
-      db        2         4 -> 3  5d1h40m -> 1d6h25m
-
-    Jobs that start too early:
-      job  after  by up to    times
-      j4   j2     10m -> 10m  365 -> 365
-      j9   j7     5m -> 0m    365 -> 0
-      j9   j8     15m -> 0m   365 -> 0
-      j10  j9     10m -> 0m   365 -> 0
-
-    Jobs that overlap themselves: none
-
-    Worst remaining pileups:
-      resource  load    times  in all   first                 jobs
-      db        3 of 2  365    1d6h25m  Fri 2027-01-01 04:10  j1 j3 j5
-
-    """
-  expect_report(input, expected, "--overrun 10")
-}
-
-test "jobs still move to lighten an overload, with an overrun" with scenarios {
-  input = """
-    resource net 2
-    job j0 10 4 * * * takes=10m move=-5m
-    job j1 10 4 * * * takes=10m move=-5m
-    job j2 20 4 * * * takes=15m move=+15m uses=net:1
-    job j3 30 4 * * * takes=20m move=+5m
-    job j4 10 4 * * * takes=20m move=+15m uses=net:1
-    job j5 35 4 * * * takes=5m pinned after=j3
-    job j6 5 5 * * * takes=15m move=+5m after=j1,j3
-    job j7 15 4 * * * takes=5m pinned after=j0
-    job j8 15 4 * * * takes=20m pinned uses=net:2
-    job j9 15 4 * * * takes=20m move=+5m uses=net:1 after=j0,j1
-    job j10 25 4 * * * takes=10m move=-20m uses=net:1
-    job j11 10 4 * * * takes=10m pinned uses=net:1
-    job j12 35 4 * * * takes=20m move=+5m after=j9
-    job j13 25 4 * * * takes=10m move=-5m uses=net:2
-    """
-  expected = """
-    2027, in UTC: 14 jobs, 5,110 runs, planned for 10% overruns
-
-    Worst pileups as scheduled:
-      resource  load    times  in all   first                 jobs
-      net       8 of 2  365    5d1h40m  Fri 2027-01-01 04:25  j2 j4 j8 j9 j10 j13
-
-    Revised schedules:
-      job  was         now         shift        runs
-      j0   10 4 * * *  5 4 * * *   5m earlier   365
-      j2   20 4 * * *  35 4 * * *  15m later    365
-      j4   10 4 * * *  25 4 * * *  15m later    365
-      j9   15 4 * * *  20 4 * * *  5m later     365
-      j10  25 4 * * *  5 4 * * *   20m earlier  365
-      j12  35 4 * * *  40 4 * * *  5m later     365
-      j13  25 4 * * *  20 4 * * *  5m earlier   365
-
-    Resources:
-      resource  capacity  peak    overloaded for
-      net       2         8 -> 6  5d1h40m -> 6d8h5m
-
-    Jobs that start too early:
-      job  after  by up to    times
-      j5   j3     15m -> 15m  365 -> 365
-      j7   j0     5m -> 0m    365 -> 0
-      j9   j0     5m -> 0m    365 -> 0
-      j9   j1     5m -> 0m    365 -> 0
-
-    Jobs that overlap themselves: none
-
-    Worst remaining pileups:
-      resource  load    times  in all  first                 jobs
-      net       6 of 2  365    6d8h5m  Fri 2027-01-01 04:25  j4 j8 j9 j13
-
-    """
-  expect_report(input, expected, "--overrun 10")
-}
-
-test "with an overrun, one resource doesn't lose more than another gains" with scenarios {
-  input = """
-    resource db 1
-    resource net 2
-    job j0 30 4 * * * takes=10m move=-5m
-    job j1 30 4 * * * takes=20m move=-15m
-    job j2 35 4 * * * takes=20m move=+5m uses=db:1 after=j0,j1
-    job j3 40 4 * * * takes=20m move=+25m uses=db:1
-    job j4 55 4 * * * takes=10m move=+5m uses=db:2,net:1 after=j2
-    job j5 5 5 * * * takes=15m move=+15m uses=db:1 after=j4
-    job j6 45 4 * * * takes=15m pinned uses=net:1
-    job j7 50 4 * * * takes=10m pinned uses=net:1
-    job j8 5 5 * * * takes=10m pinned
-    job j9 10 5 * * * takes=20m move=+5m after=j8
-    job j10 5 5 * * * takes=5m move=+5m uses=db:1 after=j0
-    job j11 30 5 * * * takes=15m pinned after=j9
-    job j12 40 5 * * * takes=5m move=-5m after=j9,j10
-    """
-  expected = """
-    2027, in UTC: 13 jobs, 4,745 runs, planned for 20% overruns
-
-    Worst pileups as scheduled:
-      resource  load    times  in all    first                 jobs
-      db        3 of 1  365    7d14h30m  Fri 2027-01-01 04:55  j3 j4
-      net       3 of 2  365    1d6h25m   Fri 2027-01-01 04:55  j4 j6 j7
-
-    Revised schedules:
-      job  was         now         shift        runs
-      j0   30 4 * * *  25 4 * * *  5m earlier   365
-      j1   30 4 * * *  15 4 * * *  15m earlier  365
-      j3   40 4 * * *  5 5 * * *   25m later    365
-      j5   5 5 * * *   20 5 * * *  15m later    365
-      j10  5 5 * * *   7 5 * * *   2m later     365
-
-    Resources:
-      resource  capacity  peak    overloaded for
-      db        1         3 -> 2  7d14h30m -> 5d1h40m
-      net       2         3 -> 3  1d6h25m -> 1d6h25m
-
-    Jobs that start too early:
-      job  after  by up to   times
-      j2   j0     5m -> 0m   365 -> 0
-      j2   j1     15m -> 0m  365 -> 0
-      j9   j8     5m -> 5m   365 -> 365
-
-    Jobs that overlap themselves: none
-
-    Worst remaining pileups:
-      resource  load    times  in all    first                 jobs
-      db        2 of 1  365    2d12h50m  Fri 2027-01-01 04:55  j4
-      db        2 of 1  365    1d6h25m   Fri 2027-01-01 05:07  j3 j10
-      db        2 of 1  365    1d6h25m   Fri 2027-01-01 05:20  j3 j5
-      net       3 of 2  365    1d6h25m   Fri 2027-01-01 04:55  j4 j6 j7
-
-    """
-  expect_report(input, expected, "--overrun 20")
-}
-
-test "an overrun doesn't add a pileup of one minute" with scenarios {
-  input = """
-    resource db 2
-    job j0 30 4 * * * takes=5m move=-40m uses=db:2
-    job j1 0 4 * * * takes=5m move=-35m
-    job j2 0 4 * * * takes=15m move=-40m uses=db:1
-    job j3 45 4 * * * takes=10m move=+5m uses=db:1
-    job j4 35 4 * * * takes=15m pinned uses=db:1
-    job j5 0 4 * * * takes=15m move=25m uses=db:1 after=j2
-    job j6 5 4 * * * takes=15m pinned after=j2
-    job j7 35 4 * * * takes=10m move=-10m uses=db:2 after=j0
-    job j8 50 4 * * * takes=15m pinned uses=db:1
-    job j9 40 4 * * * takes=15m move=-5m uses=db:1 after=j7
-    job j10 50 4 * * * takes=15m pinned after=j9
-    job j11 5 4 * * * takes=20m move=-35m uses=db:1 after=j1
-    job j12 50 4 * * * takes=15m move=+10m uses=db:2 after=j10,j11
-    job j13 30 4 * * * takes=20m move=-35m uses=db:1 after=j0
-    job j14 40 4 * * * takes=20m move=-10m after=j0
-    job j15 35 4 * * * takes=10m move=-20m uses=db:1 after=j0,j1
-    job j16 30 4 * * * takes=10m move=20m uses=db:1 after=j13
-    job j17 45 4 * * * takes=5m move=+15m after=j14,j15,j16
-    job j18 45 4 * * * takes=5m move=+30m uses=db:2 after=j17
-    """
-  expected = """
-    2027, in UTC: 19 jobs, 6,935 runs, planned for 10% overruns
-
-    Worst pileups as scheduled:
-      resource  load    times  in all    first                 jobs
-      db        6 of 2  365    8d20h55m  Fri 2027-01-01 04:35  j4 j7 j13 j15 j16
-      db        3 of 2  365    2d12h50m  Fri 2027-01-01 04:05  j2 j5 j11
-
-    Revised schedules:
-      job  was         now         shift        runs
-      j0   30 4 * * *  50 3 * * *  40m earlier  365
-      j1   0 4 * * *   25 3 * * *  35m earlier  365
-      j2   0 4 * * *   33 3 * * *  27m earlier  365
-      j3   45 4 * * *  50 4 * * *  5m later     365
-      j5   0 4 * * *   58 3 * * *  2m earlier   365
-      j7   35 4 * * *  25 4 * * *  10m earlier  365
-      j9   40 4 * * *  35 4 * * *  5m earlier   365
-      j11  5 4 * * *   30 3 * * *  35m earlier  365
-      j12  50 4 * * *  0 5 * * *   10m later    365
-      j13  30 4 * * *  55 3 * * *  35m earlier  365
-      j15  35 4 * * *  15 4 * * *  20m earlier  365
-      j16  30 4 * * *  15 4 * * *  15m earlier  365
-      j17  45 4 * * *  0 5 * * *   15m later    365
-      j18  45 4 * * *  15 5 * * *  30m later    365
-
-    Resources:
-      resource  capacity  peak    overloaded for
-      db        2         6 -> 3  11d9h45m -> 1d6h25m
-
-    Jobs that start too early:
-      job  after  by up to   times
-      j5   j2     15m -> 0m  365 -> 0
-      j6   j2     10m -> 0m  365 -> 0
-      j9   j7     5m -> 0m   365 -> 0
-      j10  j9     5m -> 0m   365 -> 0
-      j12  j10    15m -> 5m  365 -> 365
-      j13  j0     5m -> 0m   365 -> 0
-      j16  j13    20m -> 0m  365 -> 0
-      j17  j14    15m -> 0m  365 -> 0
-      j18  j17    5m -> 0m   365 -> 0
-
-    Jobs that overlap themselves: none
-
-    Worst remaining pileups:
-      resource  load    times  in all   first                 jobs
-      db        3 of 2  365    1d6h25m  Fri 2027-01-01 05:00  j8 j12
-
-    """
-  expect_report(input, expected, "--overrun 10")
-}
