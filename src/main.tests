@@ -13,10 +13,11 @@ pub fn with_tool(scene: fn()) {
   scenarios.run(main, autostart: false, files: [("jobs", nightly), ("binary", [0xff])], scene)
 }
 
-// Expects the tool to print just this report for 2027, and to succeed.
-pub fn expect_report(input: Str, expected: Str, options: Str = "") {
+// Expects the tool to print just this report, and to succeed.
+pub fn expect_report(input: Str, expected: Str, options: Str = "", year: Int = 2027) {
   with_tool(() => {
-    expect run_command("--year 2027 {options}", input: input) == CommandResult { stdout: expected }
+    expect run_command("--year {year} {options}", input: input)
+      == CommandResult { stdout: expected }
   })
 }
 
@@ -50,6 +51,35 @@ test "the report on two nightly jobs" with scenarios {
   })
 }
 
+test "with no file, the jobs are read from standard input" with scenarios {
+  input = """
+    resource db 1
+    job billing 0 0 * * * takes=40m uses=db pinned
+    job close 0 0 1 * * takes=20m uses=db move=1h
+    """
+  expected = """
+    2027, in UTC: 2 jobs, 377 runs
+
+    Worst pileups as scheduled:
+      resource  load    times  in all  first                 jobs
+      db        2 of 1  12     4h      Fri 2027-01-01 00:00  billing close
+
+    Revised schedules:
+      job    was        now         shift      runs
+      close  0 0 1 * *  40 0 1 * *  40m later  12
+
+    Resources:
+      resource  capacity  peak    overloaded for
+      db        1         2 -> 1  4h -> 0m
+
+    Jobs that overlap themselves: none
+
+    Worst remaining pileups: none
+
+    """
+  expect_report(input, expected)
+}
+
 test "the year is this one unless it's given" with scenarios {
   with_tool(() => expect run_command("jobs").stdout.starts_with("{time.date(Clock.now()).year}, "))
 }
@@ -76,6 +106,14 @@ test "each kind of bad input has its exit code" with scenarios {
       == CommandResult { exit_code: 2, stderr: "spread: \"x\": no such file or folder\n" }
     expect run_command("jobs --year 0").exit_code == 2
     expect run_command("--help").stdout.contains("usage")
+  })
+}
+
+test "a missing file is named, and no report is printed" with scenarios {
+  message = "spread: \"missing.jobs\": no such file or folder\n"
+  with_tool(() => {
+    expect run_command("missing.jobs --year 2027")
+      == CommandResult { exit_code: 2, stderr: message }
   })
 }
 
