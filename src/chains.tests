@@ -1,15 +1,6 @@
-import ./calendar { Calendar }
-import ./job_file
 import ./jobs { Overrun }
 import ./model
-import ./search
-
-// The jobs are named a, b, c and so on.
-fn shifts_for(jobs: [Str]) -> List<Int> {
-  var text = "resource db 1\nresource net 1\n"
-  for at, job in jobs { text.add("job {"abcdefgh"[at..at + 1]} {job}\n") }
-  search.propose(job_file.parse(text), Calendar.of(2027)).shifts
-}
+import ./proposing { proposal_for, shifts_for }
 
 // Together, these make a job that can only get clear an hour later.
 const first = "0 1 * * * takes=30m uses=db move=+2h"
@@ -46,9 +37,9 @@ test "a cure raises no peak, and passes a busy time if it can" {
 test "a job that is cured doesn't lose its place to one that only wants relief" {
   expect shifts_for([
     "0 1 * * * takes=1h uses=db pinned",
-    "0 1 * * * takes=1h uses=net move=+1h after=a",
+    "0 1 * * * takes=1h uses=disk move=+1h after=a",
     "0 3 * * * takes=1h uses=db pinned",
-    "0 3 * * * takes=30m uses=db,net move=-30m",
+    "0 3 * * * takes=30m uses=db,disk move=-30m",
   ]) == [0, 60, 0, 0]
 }
 
@@ -62,8 +53,8 @@ test "a push stops at an allowance or a pinned job" {
 test "a job that is pushed goes on past a peak that it would raise" {
   expect shifts_for([
     "0 1 * * * takes=30m uses=db move=+1h",
-    "30 1 * * * takes=30m uses=net move=2h after=a",
-    "0 2 * * * takes=1h uses=net pinned",
+    "30 1 * * * takes=30m uses=disk move=2h after=a",
+    "0 2 * * * takes=1h uses=disk pinned",
     in_its_way,
   ]) == [60, 90, 0, 0]
 }
@@ -80,8 +71,8 @@ test "a push goes through both sides of a diamond, as far as the tighter allows"
 test "jobs that are pushed together keep out of each other's way" {
   expect shifts_for([
     first,
-    "0 2 * * * takes=30m uses=net move=+1h after=a",
-    "30 1 * * * takes=30m uses=net move=+1h after=a",
+    "0 2 * * * takes=30m uses=disk move=+1h after=a",
+    "30 1 * * * takes=30m uses=disk move=+1h after=a",
     in_its_way,
   ]) == [60, 60, 60, 0]
 }
@@ -130,7 +121,7 @@ test "a long chain moves as one" {
     text.add("job j{at} {29 + at} 1 * * * takes=1m move=1h after=j{at - 1}\n")
   }
 
-  expect search.propose(job_file.parse(text), Calendar.of(2027)).shifts[1..] == [60; 30]
+  expect proposal_for(text).shifts[1..] == [60; 30]
 }
 
 type Few = Int where 0 <= it <= 3
@@ -233,7 +224,7 @@ fn compare_with_all_arrangements(steps: [Step], busy: [[Few; 12]], overrun: Over
     arrangements = arrangements.flat_map(some_shifts => range.map(shift => some_shifts + [shift]))
   }
 
-  shifts = search.propose(job_file.parse(text + others), Calendar.of(2027), overrun).shifts
+  shifts = proposal_for(text + others, overrun).shifts
   expect judge(steps, busy, shifts[..4], overrun)
     == arrangements.filter_map(each => judge(steps, busy, each, overrun)).min()
 }

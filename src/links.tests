@@ -1,10 +1,8 @@
-import ./job_file
 import ./model
-import ./samples { Length, Sample, SampleGap, SampleYear }
+import ./samples { Length, Sample, SampleGap, SampleYear, leader_and_job }
 
 fn link_of(leader: Str, job: Str, year: Int = 2027) -> Link {
-  jobs = job_file.parse("job a {leader} pinned\njob b {job} takes=1m pinned after=a").jobs
-  Link(jobs, 1, 0, farthest_shift, Calendar.of(year))
+  Link(leader_and_job(leader, job), 1, 0, farthest_shift, Calendar.of(year))
 }
 
 test "a job may use its slack, and may not reach its leader's next run" {

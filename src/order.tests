@@ -1,10 +1,10 @@
 import ./job_file
 import ./jobs { Gap, RunLength }
 import ./model
-import ./samples { Sample, SampleYear }
+import ./samples { Sample, SampleYear, leader_and_job }
 
 fn earliness_of(leader: Str, job: Str, year: Int = 2027) -> Earliness {
-  jobs = job_file.parse("job a {leader} pinned\njob b {job} takes=1m pinned after=a").jobs
+  jobs = leader_and_job(leader, job)
   earliness(jobs[1], jobs[0], Calendar.of(year))
 }
 

@@ -1,10 +1,8 @@
 // Wide pipelines of daily jobs, judged by a model of one morning that uses none of the search's
 // code.
-import ./calendar { Calendar }
-import ./job_file
 import ./jobs { Overrun }
 import ./model
-import ./search
+import ./proposing { proposal_for }
 
 type Few = Int where 0 <= it <= 3
 type Layer = Int where 0 <= it <= 2
@@ -68,7 +66,7 @@ fn proposed_shifts(tasks: [Task], overrun: Overrun = 0) -> List<Int> {
     text.add("\n")
   }
 
-  search.propose(job_file.parse(text), Calendar.of(2027), overrun).shifts
+  proposal_for(text, overrun).shifts
 }
 
 fn too_early(tasks: [Task], shifts: [Int], job: Int, leader: Int) -> Int {

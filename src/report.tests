@@ -1,8 +1,7 @@
 import tasks
-import ./job_file
 import ./model
+import ./proposing { proposal_for }
 import ./samples { SampleJob, SampleJobs, SampleOrder, SampleYear, capacities, file_of }
-import ./search
 
 // Returns the lines below a section's title and headings, with one space between their words.
 fn rows_under(title: Str, report: Str) -> List<Text> {
@@ -88,7 +87,7 @@ fn compare_with_model(
   order: SampleOrder = SampleOrder {},
   overrun: Overrun = 0,
 ) {
-  proposal = search.propose(job_file.parse(file_of(jobs, order)), Calendar.of(year), overrun)
+  proposal = proposal_for(file_of(jobs, order), overrun, year)
   report = write(proposal, top, overrun)
   before = jobs.map(job => job.schedule.text())
   after = proposal.after.jobs.map(job => "{job.schedule}")
@@ -194,7 +193,7 @@ test "no step from the file to the report keeps a year of loads for every resour
   set_time_limit(120s)
   text = wide_file(each(Shape.all), 100)
   report = tasks.isolated(limits: tasks.Limits { memory: 350 << 20 }, () => {
-    write(search.propose(job_file.parse(text), Calendar.of(2027)), 10)
+    write(proposal_for(text), 10)
   })
 
   expect rows_under("Resources", report).size == 101

@@ -1,7 +1,15 @@
-// Schedules for the tests to generate. They lean toward the ends of hours, days, months and years.
+// Schedules and jobs for the tests. Those that are generated lean toward the ends of hours, days,
+// months and years.
+import ./job_file
+import ./jobs { Job }
 import ./schedule { Schedule }
 
 pub fn schedule_of(text: Str) -> Schedule { Schedule.parse(text.words().list()) }
+
+// Returns two pinned jobs, of which the second takes a minute and comes after the first.
+pub fn leader_and_job(leader: Str, job: Str) -> List<Job> {
+  job_file.parse("job a {leader} pinned\njob b {job} takes=1m pinned after=a").jobs
+}
 
 pub table Minutes | text: Str {
   first           | "0"

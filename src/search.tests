@@ -2,14 +2,9 @@ import tasks
 import ./job_file
 import ./jobs { RunLength }
 import ./model
+import ./proposing { proposal_for, shifts_for }
 import ./samples {
   Move, Sample, SampleJob, SampleJobs, SampleOrder, SampleYear, Units, capacities, file_of,
-}
-
-fn shifts_for(jobs: [Str], overrun: Overrun = 0) -> List<Int> {
-  var text = "resource db 1\nresource net 10\n"
-  for at, job in jobs { text.add("job job{at} {job}\n") }
-  propose(job_file.parse(text), Calendar.of(2027), overrun).shifts
 }
 
 const midnight = "0 0 * * * takes=30m uses=db"
@@ -78,15 +73,15 @@ test "pushing an overload out of the year is no reason to move" {
 
 test "rounding doesn't make an equally good shift look better" {
   // The last job adds a strain of 1/9 + 5/9 where it is, and of 3/9 + 3/9 a minute later.
-  workload = job_file.parse("""
+  file = """
     resource db 3
     resource net 3
     job noon   0 12 * * * takes=1m uses=db:9,net:9 pinned
     job first  0 0 * * *  takes=1m uses=db:3,net:5 pinned
     job second 1 0 * * *  takes=1m uses=db:4,net:4 pinned
     job yearly 0 0 1 6 *  takes=1m uses=db,net move=+1m
-    """)
-  expect propose(workload, Calendar.of(2027)).shifts == [0, 0, 0, 0]
+    """
+  expect proposal_for(file).shifts == [0, 0, 0, 0]
 }
 
 test "a huge overload on one resource doesn't hide the relief of another" {
@@ -96,7 +91,7 @@ test "a huge overload on one resource doesn't hide the relief of another" {
 test "the largest load can overrun all year" {
   // Each run then meets the next, so the load is twice the largest that a file may have. The
   // link is what makes the search weigh a job that every shift leaves the same.
-  largest = "* * * * * takes=1m uses=db:9007199254740992 move=1m after=job0"
+  largest = "* * * * * takes=1m uses=db:9007199254740992 move=1m after=a"
   expect shifts_for(["* * * * * takes=1m move=1m", largest], overrun: each(1, 100)) == [0, 0]
 }
 
@@ -130,12 +125,10 @@ test "a job doesn't lose a run over the new year" {
 test "a job stops short of its leader's end, its leader's next run and the job after it" {
   billing = "0 1 * * * takes=1h uses=db pinned"
   job = "0 1 * * * takes=1h uses=db"
-  expect shifts_for([billing, "{job} move=-1h after=job2 gap=5m", "0 0 * * * takes=35m pinned"])
+  expect shifts_for([billing, "{job} move=-1h after=c gap=5m", "0 0 * * * takes=35m pinned"])
     == [0, -20, 0]
-  expect shifts_for([billing, "{job} move=+1h after=job2", "20 * * * * takes=5m pinned"])
-    == [0, 19, 0]
-  expect shifts_for([billing, "{job} move=+1h", "20 2 * * * takes=5m pinned after=job1"])
-    == [0, 20, 0]
+  expect shifts_for([billing, "{job} move=+1h after=c", "20 * * * * takes=5m pinned"]) == [0, 19, 0]
+  expect shifts_for([billing, "{job} move=+1h", "20 2 * * * takes=5m pinned after=b"]) == [0, 20, 0]
 }
 
 test "room is left after a run, whether it's pinned or it moves" {
@@ -191,31 +184,31 @@ test "a real overload outweighs any that needs an overrun" {
 
 test "the least real overload outweighs the largest that needs an overrun" {
   // A minute later, b would meet c, and pass the capacity of large by one part in 2^40.
-  workload = job_file.parse("""
+  file = """
     resource small 1
     resource large {1 << 40}
     job peak 0 12 1 6 * takes=1m uses=large:{1 << 41} pinned
     job a 0 0 * * * takes=1m uses=small:{1 << 52} pinned
     job b 1 0 * * * takes=1m uses=small:{1 << 52},large move=+1m
     job c 2 0 1 6 * takes=1m uses=large:{1 << 40} pinned
-    """)
-  expect propose(workload, Calendar.of(2027), 100).shifts == [0, 0, 0, 0]
+    """
+  expect proposal_for(file, 100).shifts == [0, 0, 0, 0]
 }
 
 test "no room is made by bringing an overload back into the year" {
   // Ten minutes later, the last run of 2027 ends in January. In 2029 it doesn't.
-  workload = job_file.parse("""
+  file = """
     resource db 1
     job a 0 23 * * fri takes=10m uses=db   pinned
     job b 0 23 * * fri takes=1h  uses=db:2 move=70m
     job c 10 0 * * sat takes=2h  uses=db   pinned
-    """)
-  expect propose(workload, Calendar.of(2027), each(0, 10)).shifts == [0, 10, 0]
-  expect propose(workload, Calendar.of(2029), 10).shifts == [0, -66, 0]
+    """
+  expect proposal_for(file, each(0, 10)).shifts == [0, 10, 0]
+  expect proposal_for(file, 10, year: 2029).shifts == [0, -66, 0]
 }
 
 test "an overrun makes no start too early" {
-  (leader, job) = ("0 0 * * * takes=30m", "0 0 * * * takes=30m move=2h after=job0 gap=5m")
+  (leader, job) = ("0 0 * * * takes=30m", "0 0 * * * takes=30m move=2h after=a gap=5m")
   expect shifts_for(["{leader} pinned", job], overrun: 100) == [0, 35]
   expect shifts_for(["{leader} uses=db pinned", "{job} uses=db"], overrun: 100) == [0, 60]
 }
@@ -232,7 +225,7 @@ test "a job that would meet the same load at any time is left where it is" (
     text.add("job steady * * * * * takes=1m uses=db:{background} pinned\n")
   }
 
-  expect propose(job_file.parse(text), Calendar.of(year.number)).shifts[0] == 0
+  expect proposal_for(text, year: year.number).shifts[0] == 0
 }
 
 type Small = Int where 1 <= it <= 6
@@ -262,8 +255,7 @@ test "a job takes the smallest of the shifts that add exactly the least strain" 
   }
 
   text.add("job mover 0 0 1 6 * takes=1m uses={uses.join(",")} move=+2m\n")
-  expect propose(job_file.parse(text), Calendar.of(2027)).shifts.last()
-    == costs.find_min_by(cost => cost)
+  expect proposal_for(text).shifts.last() == costs.find_min_by(cost => cost)
 }
 
 test "the shifts don't depend on how many usages are kept" (jobs: SampleJobs, year: SampleYear) {
@@ -339,7 +331,7 @@ test "a resource for each of many hosts doesn't fill the memory" {
   }
 
   shifts = tasks.isolated(limits: tasks.Limits { memory: memory_limit }, () => {
-    propose(job_file.parse(text), Calendar.of(2027), overrun).shifts
+    proposal_for(text, overrun).shifts
   })
 
   expect shifts.chunks(3).all(host => host == [0, 0, -5])
@@ -373,7 +365,7 @@ test "by the model, planning for overruns keeps every promise, and moves jobs on
 
 // Returns the year's minutes too early, and its strain in ninths, at the file's lengths.
 fn typical_harm(jobs: [SampleJob], order: SampleOrder, year: Int, overrun: Overrun) -> (Int, Int) {
-  proposal = propose(job_file.parse(file_of(jobs, order)), Calendar.of(year), overrun)
+  proposal = proposal_for(file_of(jobs, order), overrun, year)
   schedules = proposal.after.jobs.map(job => "{job.schedule}")
   var early = 0
   for at, schedule in schedules {
@@ -431,7 +423,7 @@ test "with no peak in the way, aiming at overruns alone gives the shifts that lo
 
 fn judge_by_model(jobs: [SampleJob], order: SampleOrder, year: Int, overrun: Overrun = 0) {
   end = model.year_length(year)
-  proposal = propose(job_file.parse(file_of(jobs, order)), Calendar.of(year), overrun)
+  proposal = proposal_for(file_of(jobs, order), overrun, year)
   before = jobs.map(job => job.schedule.text())
   after = proposal.after.jobs.map(job => "{job.schedule}")
   for at, job in jobs {
