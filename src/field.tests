@@ -24,12 +24,12 @@ test "a field that comes round to the same values keeps its text" {
   expect Field.parse(:weekday, "Mon").rotated(0).text == "Mon"
 }
 
-test "written values read back the same" (values: List<Value>, one_more: Value) {
+test "a field's values that are written read back the same" (values: List<Value>, one_more: Value) {
   rising = Set.of(values + [one_more]).keys().sorted()
   expect Field.parse(:minute, write_values(rising.map(value => Int(value)))).values == rising
 }
 
-test "each name is its number" {
+test "each month's and weekday's name is read as its number" {
   months = "jan feb mar apr may jun jul aug sep oct nov dec".words().list()
   for at, name in months { expect Field.parse(:month, name).values == [at + 1] }
   for at, name in "sun mon tue wed thu fri sat".words().list() {

@@ -21,7 +21,7 @@ pub fn expect_report(input: Str, expected: Str, options: Str = "", year: Int = 2
   })
 }
 
-test "the report on two nightly jobs" with scenarios {
+test "a file, standard input and - all give the same whole report" with scenarios {
   expected = """
     2027, in UTC: 2 jobs, 730 runs
 

@@ -36,7 +36,7 @@ expect parse("1d2h3m") == 1563
 expect parse("90m") == 90
 expect format(1500) == "1d1h"
 
-test "what is written reads back the same" (minutes: Size) {
+test "a length that is written reads back the same" (minutes: Size) {
   expect parse(format(minutes)) == minutes
 }
 

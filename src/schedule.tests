@@ -74,7 +74,7 @@ test "a shifted schedule has the same runs, each moved by the shift" (
     == model.starts(sample.text(), 2027, 0, end).map(start => start + shift)
 }
 
-test "the same holds for every way of choosing days" {
+test "a shift of whole days moves every run, however the schedule chooses its days" {
   shift = each(-7, -1, 1, 2) * minutes_per_day
   end = (365 + 366) * minutes_per_day
   for days in samples.Days.all {

@@ -266,7 +266,11 @@ test "the shifts don't depend on how many usages are kept" (jobs: SampleJobs, ye
   }
 }
 
-test "nor do they with an overrun" (jobs: SampleJobs, order: SampleOrder, overrun: Overrun) {
+test "the shifts with an overrun don't depend on how many usages are kept" (
+  jobs: SampleJobs,
+  order: SampleOrder,
+  overrun: Overrun,
+) {
   set_time_limit(480s)
 
   // With so little room, loads are worked out again for each shift of a push. So allowances of a

@@ -1,10 +1,7 @@
 #!/bin/sh
 # Runs the built program, $PROGRAM, on many jobs and on the largest numbers that it accepts.
 set -eu
-
-expect_line() {
-  grep -qE -- "$1" out || { echo "expected '$1', but got: $(cat out)"; exit 1; }
-}
+. "$(dirname "$0")/expect.sh"
 
 # 1,000 jobs at midnight, on 10 resources. Each resource has just enough room for its 100 jobs: two
 # at a time, in the 50 places that are 5 minutes apart.
@@ -13,14 +10,14 @@ awk 'BEGIN {
   for (j = 0; j < 1000; j++) print "job j" j, "0 0 * * * takes=5m move=+245m uses=r" j % 10
 }' > crowd
 "$PROGRAM" crowd --year 2028 > out
-expect_line '1,000 jobs, 366,000 runs'
-expect_line '^Worst remaining pileups: none$'
+expect_line out '1,000 jobs, 366,000 runs'
+expect_line out '^Worst remaining pileups: none$'
 [ "$(grep -c '100 -> 2 ' out)" = 10 ]
 
 # With 20% overruns the places are 6 minutes apart, and the last is 294 minutes after midnight.
 sed 's/+245m/+294m/' crowd > slow_crowd
 "$PROGRAM" slow_crowd --year 2028 --overrun 20 > out
-expect_line 'runs, planned for 20% overruns$'
+expect_line out 'runs, planned for 20% overruns$'
 [ "$(grep -c ' 4h54m later ' out)" = 20 ]
 [ "$(grep -c '100 -> 2 ' out)" = 10 ]
 
@@ -36,9 +33,9 @@ job mondays 0 0-11 * * mon      takes=200d uses=small                    move=7d
 END
 for options in '--year 1' '--year 9999' '--year 1 --overrun 100' '--year 9999 --overrun 100'; do
   "$PROGRAM" extremes $options > out
-  expect_line '^  tiny +9007199254740992 of 1 +365 '
-  expect_line '^  large .* 8959680000000000 -> 8959680000000000 '
-  expect_line '^  endless +366d +1m +525600 '
+  expect_line out '^  tiny +9007199254740992 of 1 +365 '
+  expect_line out '^  large .* 8959680000000000 -> 8959680000000000 '
+  expect_line out '^  endless +366d +1m +525600 '
 done
 
 # 1,000 jobs at midnight, in chains of five, with 20 chains to a resource. Each chain has to spread
@@ -51,7 +48,7 @@ awk 'BEGIN {
   }
 }' > chains
 timeout 60 "$PROGRAM" chains --year 2028 > out
-expect_line '^Worst remaining pileups: none$'
+expect_line out '^Worst remaining pileups: none$'
 [ "$(grep -c ' 5m -> 0m  366 -> 0$' out)" = 800 ]
 
 cat > extreme_chain <<'END'
@@ -63,7 +60,7 @@ job leap    0 0 29 2 *         takes=366d uses=small move=7d after=often
 END
 for options in '--year 1' '--year 9999' '--year 9999 --overrun 100'; do
   "$PROGRAM" extreme_chain $options > out
-  expect_line '^  endless +yearly +367d -> 367d +525600 -> 525600$'
+  expect_line out '^  endless +yearly +367d -> 367d +525600 -> 525600$'
 done
 
 # Orders can only get clear by pushing 1,000 reports, which also come after rates.

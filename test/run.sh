@@ -1,26 +1,11 @@
 #!/bin/sh
 # Tests the output and exit codes of the built program, $PROGRAM. It runs in an empty folder.
 set -eu
-
-# Runs a command, saves what it prints in the files out and err, and checks its exit code.
-expect_exit() {
-  expected_code=$1
-  shift
-  code=0
-  "$@" > out 2> err || code=$?
-  if [ "$code" != "$expected_code" ]; then
-    echo "$*: expected exit code $expected_code, but got $code: $(cat err)"
-    exit 1
-  fi
-}
-
-expect_text() {
-  grep -qF -- "$2" "$1" || { echo "expected '$2' in $1, but got: $(cat "$1")"; exit 1; }
-}
+. "$(dirname "$0")/expect.sh"
 
 printf 'resource db 1\njob close 0 0 31 * * takes=1h uses=db pinned\n' > jobs
 expect_exit 0 "$PROGRAM" jobs --year 2027
-expect_text out '1 job, 7 runs'
+expect_line out '1 job, 7 runs'
 
 # The machine's time zone makes no difference.
 mv out expected
@@ -28,10 +13,10 @@ expect_exit 0 env TZ=NZST-12NZDT "$PROGRAM" jobs --year 2027
 diff expected out
 
 expect_exit 2 "$PROGRAM" missing
-expect_text err 'no such file or folder'
+expect_line err 'no such file or folder'
 
 expect_exit 3 sh -c '"$PROGRAM" jobs > /dev/full'
-expect_text err 'the output is incomplete'
+expect_line err 'the output is incomplete'
 
 expect_exit 0 "$PROGRAM" --help
-expect_text out usage
+expect_line out usage
