@@ -4,7 +4,7 @@
 // wherever the jobs move. With only daily jobs, there's just one kind.
 import ./calendar { Calendar, minutes_per_day }
 import ./jobs { Job }
-import ./proposal { farthest_shift }
+import ./shifts { Leeway, farthest_shift }
 
 // Returns the kind of each day of the year and its margins, numbered in the order that they appear.
 pub fn kinds_of_days(jobs: [Job], resource: Str, calendar: Calendar) -> List<Size> {
@@ -20,11 +20,7 @@ pub fn kinds_of_days(jobs: [Job], resource: Str, calendar: Calendar) -> List<Siz
 
 // Tells apart the days that this job's runs could reach differently.
 fn split_kinds(edit kinds: [Size], job: Job, calendar: Calendar) {
-  (earlier, later) = match job.allowance {
-    :pinned => (0, 0)
-    :movable(back, on) => (min(back, farthest_shift), min(on, farthest_shift))
-  }
-
+  Leeway { earlier, later } = Leeway(job.allowance)
   var numbers = Map<(Size, List<Bool>), Size>()
   for day in 0..kinds.size {
     midnight = day * minutes_per_day - farthest_shift

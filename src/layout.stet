@@ -9,7 +9,7 @@ import ./costs { Costs }
 import ./folded { Folded, kinds_of_days }
 import ./jobs { Job, Overrun, Workload, with_overrun }
 import ./load
-import ./proposal { Shift, farthest_shift }
+import ./shifts { Shift, farthest_shift }
 import ./usage { Limits, Span, Usage, spans_of }
 
 pub type Layout {

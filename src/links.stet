@@ -4,7 +4,7 @@
 import ./calendar { Calendar }
 import ./jobs { Job }
 import ./order
-import ./proposal { Reach, farthest_shift }
+import ./shifts { Reach, farthest_shift }
 
 const largest_lag = 2 * farthest_shift
 

@@ -1,7 +1,8 @@
 // How much of a resource is in use at each minute of the year.
-import ./calendar { Calendar, minutes_per_day }
+import ./calendar { Calendar }
 import ./jobs { Job }
 import ./schedule { starts_count_runs }
+import ./shifts { farthest_shift }
 
 spec fn running_at(starts: [Int], length: Int, minute: Int) -> Int {
   starts.count(start => start <= minute < start + length)
@@ -15,8 +16,8 @@ pub spec fn loads_of_year(jobs: [Job], resource: Str, calendar: Calendar) -> [In
   range_list(0, calendar.length).map(minute => load_at(jobs, resource, calendar, minute))
 }
 
-// How many minutes to take in on each side of the year.
-pub type Margin = Int where 0 <= it <= 7 * minutes_per_day
+// How many minutes to take in on each side of the year. No shift carries a run any further.
+pub type Margin = Int where 0 <= it <= farthest_shift
 
 // Returns the load on the resource at each minute of the year.
 pub fn timeline(jobs: [Job], resource: Str, calendar: Calendar) -> List<Int> {

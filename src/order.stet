@@ -2,8 +2,8 @@
 // starts at or before it, and is *too early* by the minutes until that run and the gap are over.
 import ./calendar { Calendar, minutes_per_day }
 import ./jobs { Job }
-import ./proposal { Proposal, Shift }
 import ./schedule { Schedule }
+import ./shifts { Shift }
 
 // Whether a run that starts at `start` follows one of the leader's that starts at `run`.
 spec fn follows(leader: Schedule, calendar: Calendar, start: Int, run: Int) -> Bool {
@@ -19,7 +19,7 @@ spec fn is_early_by(job: Job, leader: Job, calendar: Calendar, start: Int, minut
     and follows(leader.schedule, calendar, start, start + minutes - job.gap - leader.length)
 }
 
-spec fn is_early(job: Job, leader: Job, calendar: Calendar, start: Int) -> Bool {
+pub spec fn is_early(job: Job, leader: Job, calendar: Calendar, start: Int) -> Bool {
   any minutes: Int { is_early_by(job, leader, calendar, start, minutes) }
 }
 
@@ -75,13 +75,13 @@ proof fn only_one_is_followed(
   claim if found is some(latest) { latest >= from }
 }
 
-data Move { before: Job, after: Job, shift: Shift }
+pub data Move { before: Job, after: Job, shift: Shift }
 
 // A leader's run that starts longer than this before the year is long over, however they both move.
 const look_back = 400 * minutes_per_day
 
 // Whether the job's run at `start` follows the same run as before, and is no more too early.
-spec fn is_run_kept(job: Move, leader: Move, calendar: Calendar, start: Int) -> Bool {
+pub spec fn is_run_kept(job: Move, leader: Move, calendar: Calendar, start: Int) -> Bool {
   new_start = start + job.shift
   follows_the_same = every run: Int {
     run < -look_back
@@ -108,7 +108,7 @@ spec fn is_link_kept(job: Move, leader: Move, calendar: Calendar) -> Bool {
   }
 }
 
-spec fn move_of(before: [Job], after: [Job], shifts: [Int], at: Int) -> Move? {
+pub spec fn move_of(before: [Job], after: [Job], shifts: [Int], at: Int) -> Move? {
   Move {
     before: try before.get(at),
     after: try after.get(at),
@@ -124,31 +124,6 @@ pub spec fn is_order_kept(before: [Job], after: [Job], shifts: [Int], calendar: 
         and move_of(before, after, shifts, other) is some(leader)
         and is_link_kept(job, leader, calendar)
     }
-  }
-}
-
-// Nobody's job loses its input. A run of the year that wasn't too early doesn't become so.
-pub proof fn ready_input_stays_ready(proposal: Proposal, job: Size, leader: Size, start: Int) {
-  require job < proposal.shifts.size, proposal.before.jobs[job].leaders.has(leader)
-  require leader < proposal.shifts.size, 0 <= start < proposal.calendar.length
-  require proposal.before.jobs[job].schedule.is_due(proposal.calendar, start)
-  require not is_early(
-    proposal.before.jobs[job],
-    proposal.before.jobs[leader],
-    proposal.calendar,
-    start,
-  )
-  claim not is_early(
-    proposal.after.jobs[job],
-    proposal.after.jobs[leader],
-    proposal.calendar,
-    start + proposal.shifts[job],
-  )
-
-  (before, after) = (proposal.before.jobs, proposal.after.jobs)
-  if move_of(before, after, proposal.shifts, job) is some(job_move)
-      and move_of(before, after, proposal.shifts, leader) is some(leader_move) {
-    prove is_run_kept(job_move, leader_move, proposal.calendar, start)
   }
 }
 

@@ -4,7 +4,7 @@ import ./costs { Costs, outranking }
 import ./jobs { Job }
 import ./layout { Layout, Slides }
 import ./links { Link, minutes_early }
-import ./proposal { Reach }
+import ./shifts { Reach }
 import ./usage { Span }
 
 // A job's shifts. Several may give the same schedule, and then only links can tell them apart. So

@@ -1,18 +1,11 @@
 // Revised schedules that keep the program's promises. The search for shifts isn't trusted: its
 // answer is checked here against freshly expanded schedules, and no Proposal can be made without
 // that check.
-import ./calendar { Calendar, minutes_per_day }
+import ./calendar { Calendar }
 import ./jobs { Job, Resource, Workload }
 import ./load { Margin, load_at }
-import ./order { is_order_kept, keeps_order }
-
-// Shifts are meant to be small, so none goes beyond this, whatever the allowance.
-pub const farthest_shift = 7 * minutes_per_day
-
-pub type Shift = Int where -farthest_shift <= it <= farthest_shift
-
-// How far a job may move, in the direction that lets it go further.
-pub type Reach = Int where 0 <= it <= farthest_shift
+import ./order { is_early, is_order_kept, is_run_kept, keeps_order, move_of }
+import ./shifts { farthest_shift }
 
 pub type Proposal {
   pub readonly calendar: Calendar,
@@ -67,6 +60,31 @@ spec fn peak_is_no_higher(
   }
 }
 
+// Nobody's job loses its input. A run of the year that wasn't too early doesn't become so.
+pub proof fn ready_input_stays_ready(proposal: Proposal, job: Size, leader: Size, start: Int) {
+  require job < proposal.shifts.size, proposal.before.jobs[job].leaders.has(leader)
+  require leader < proposal.shifts.size, 0 <= start < proposal.calendar.length
+  require proposal.before.jobs[job].schedule.is_due(proposal.calendar, start)
+  require not is_early(
+    proposal.before.jobs[job],
+    proposal.before.jobs[leader],
+    proposal.calendar,
+    start,
+  )
+  claim not is_early(
+    proposal.after.jobs[job],
+    proposal.after.jobs[leader],
+    proposal.calendar,
+    start + proposal.shifts[job],
+  )
+
+  (before, after) = (proposal.before.jobs, proposal.after.jobs)
+  if move_of(before, after, proposal.shifts, job) is some(job_move)
+      and move_of(before, after, proposal.shifts, leader) is some(leader_move) {
+    prove is_run_kept(job_move, leader_move, proposal.calendar, start)
+  }
+}
+
 // Applies a shift to each job. Returns none if that would break a promise.
 pub fn Proposal.checked(before: Workload, shifts: [Int], calendar: Calendar) -> Proposal? {
   require shifts.size == before.jobs.size
@@ -87,7 +105,8 @@ pub fn Proposal.checked(before: Workload, shifts: [Int], calendar: Calendar) -> 
   Proposal { calendar, before, after: Workload { resources: before.resources, jobs }, shifts }
 }
 
-// The same, but it only checks the promises about each job by itself.
+// Returns the jobs with their shifts applied, or none if that would break a promise about one job
+// by itself. It doesn't look at peaks or at the order of runs.
 pub fn all_moved(before: [Job], shifts: [Int], calendar: Calendar) -> List<Job>? {
   require shifts.size == before.size
   claim if result is some(after) {

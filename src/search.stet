@@ -10,8 +10,9 @@ import ./jobs { Job, Overrun, Workload }
 import ./layout { Layout }
 import ./links
 import ./plans { Choices, Plan }
-import ./proposal { Proposal, Reach, all_moved, farthest_shift }
+import ./proposal { Proposal, all_moved }
 import ./pushes
+import ./shifts { Leeway }
 import ./trials { Trial }
 
 // By this many rounds there's little left to gain.
@@ -88,7 +89,7 @@ fn search_plainly(workload: Workload, calendar: Calendar, max_kept: Size) -> Pla
 
 fn prepare(workload: Workload, calendar: Calendar, max_kept: Size) -> (Plan, Turns) {
   jobs = workload.jobs
-  all_links = links.links_by_job(jobs, jobs.map(reach_of), calendar)
+  all_links = links.links_by_job(jobs, jobs.map(job => Leeway(job.allowance).reach()), calendar)
   choices =
     List.filled_by(jobs.size, at => choices_for(jobs[at], not all_links[at].is_empty(), calendar))
   can_move = choices.map(each => each.all.size > 1)
@@ -189,15 +190,18 @@ fn move_groups(edit plan: Plan, all_groups: [List<Size>], goal: Goal) {
 // those that give the same schedule, only the smallest is kept, unless the job is linked to
 // another: then it matters which of its runs goes where.
 fn choices_for(job: Job, is_linked: Bool, calendar: Calendar) -> Choices {
-  :movable(earlier, later) = job.allowance
-    else return Choices { all: [0], distinct: [0], smallest: [0], reach: 0 }
-  reach = reach_of(job)
+  leeway = Leeway(job.allowance)
+  reach = leeway.reach()
+  if reach == 0 {
+    return Choices { all: [0], distinct: [0], smallest: [0], reach }
+  }
+
   starts = job.schedule.starts(calendar, -reach, calendar.length + reach)
   var all: List<Int> = [0], seen = Map.of_pairs([("{job.schedule}", 0)])
   var smallest = List.filled(2 * reach + 1, i16(0))
   for distance in 1..=reach {
     for shift in [distance, -distance] {
-      if shift < -earlier or shift > later { continue }
+      if shift < -leeway.earlier or shift > leeway.later { continue }
       if runs_in_year(starts, shift, calendar) != runs_in_year(starts, 0, calendar) { continue }
       schedule = job.schedule.shifted(shift) else continue
       first = seen.get_or_insert("{schedule}", shift)
@@ -207,11 +211,6 @@ fn choices_for(job: Job, is_linked: Bool, calendar: Calendar) -> Choices {
   }
 
   Choices { all: all.sorted(), distinct: seen.values().sorted(), smallest, reach }
-}
-
-fn reach_of(job: Job) -> Reach {
-  :movable(earlier, later) = job.allowance else return 0
-  min(max(earlier, later), farthest_shift)
 }
 
 fn runs_in_year(starts: [Int], shift: Int, calendar: Calendar) -> Int {
