@@ -10,7 +10,9 @@ import ./folded { Folded, kinds_of_days }
 import ./jobs { Job, Overrun, Workload, with_overrun }
 import ./load
 import ./shifts { Shift, farthest_shift }
-import ./usage { Limits, Span, Usage, spans_of }
+import ./slides { slide }
+import ./spans { Span, spans_of }
+import ./usage { Limits, Usage }
 
 pub type Layout {
   pub readonly calendar: Calendar,
@@ -125,7 +127,7 @@ pub fn Layout.spans(self, job: Job, earliest: Shift, latest: Shift) -> List<Span
 
 // Whether a job that is at its first schedule meets an overload within the year.
 pub fn Layout.is_overloaded_during(self, job: Job, spans: [Span]) -> Bool {
-  job.uses.any((name, _) => @with_usage(name, usage => usage.is_overloaded_during(spans, 0)))
+  job.uses.any((name, _) => @with_usage(name, usage => usage.is_overloaded_during(spans)))
 }
 
 // Returns a denominator with which these jobs' costs can be added to each other.
@@ -174,9 +176,9 @@ pub fn Layout.slide(edit self, index: Size, job: Job, spans: [Span], to: Int, ed
   if from == to { return }
   for name, amount in job.uses {
     if not @kept.has(name) { @keep(name, @work_out(name)) }
-    slide = @kept[name].slide(spans, from, to, amount)
-    if slide.strain != 0 { slides.strains.get_or_insert(name, 0) += slide.strain }
-    slides.breaches += slide.breaches
+    effect = slide(edit @kept[name], spans, from, to, amount)
+    if effect.strain != 0 { slides.strains.get_or_insert(name, 0) += effect.strain }
+    slides.breaches += effect.breaches
   }
 
   @shifts[index] = to

@@ -5,7 +5,7 @@ import ./jobs { Job }
 import ./layout { Layout, Slides }
 import ./links { Link, minutes_early }
 import ./shifts { Reach }
-import ./usage { Span }
+import ./spans { Span }
 
 // A job's shifts. Several may give the same schedule, and then only links can tell them apart. So
 // loads are always worked out at the smallest of them, of which a frequent job has few.

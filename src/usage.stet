@@ -7,24 +7,7 @@ import big { Integer }
 import ./calendar { minutes_per_day }
 import ./folded { Folded }
 import ./load { Margin }
-
-// From `from` up to but not including `to`, this many of a job's runs are going.
-pub data Span { from: Int, to: Int, runs: Int }
-
-// Returns the spans in which any run is going, in order. `starts` has to be in order too.
-pub fn spans_of(starts: [Int], length: Int) -> List<Span> {
-  var spans = List<Span>(), started = 0, ended = 0, from = 0
-  while ended < starts.size {
-    next_end = starts[ended] + length
-    to = if started < starts.size { min(starts[started], next_end) } else { next_end }
-    if started > ended { spans.push(Span { from, to, runs: started - ended }) }
-    if started < starts.size and starts[started] == to { started += 1 }
-    if next_end == to { ended += 1 }
-    from = to
-  }
-
-  spans
-}
+import ./spans { Span, clipped, touching }
 
 // What a resource's load is held to.
 pub data Limits {
@@ -43,12 +26,18 @@ pub fn Limits.without_ceilings(capacity: Int) -> Limits {
   Limits { capacity, year_ceiling: Int.max_value(), margin_ceiling: Int.max_value() }
 }
 
+// Returns the strain that an extra load adds to one minute.
+pub inline fn Limits.added_strain(self, before: Int, extra: Int) -> i128 {
+  (excess_before, excess) = (max(before - @capacity, 0), max(before + extra - @capacity, 0))
+  i128(excess - excess_before) * (excess + excess_before)
+}
+
 pub type Usage {
   pub readonly limits: Limits,
-  loads: Folded,  // At each minute of the year, and of a margin on each side of it.
-  margin: Margin,
-  year_length: Size,
-  days_in_year: List<Int>,  // How many of the year's days are of each kind.
+  pub loads: Folded,  // At each minute of the year, and of a margin on each side of it.
+  pub readonly margin: Margin,
+  pub readonly year_length: Size,
+  pub readonly days_in_year: List<Int>,  // How many of the year's days are of each kind.
 }
 
 pub fn Usage.new(limits: Limits, take loads: Folded, margin: Margin) -> Usage {
@@ -75,69 +64,22 @@ pub fn Usage.add(edit self, spans: [Span], shift: Int, amount: Int) {
   }
 }
 
-// What moving a job adds to the year's strain, and to the minutes that are held above a ceiling.
-pub data Slide { strain: i128 = 0, breaches: Int = 0 }
-
-// Moves a job's runs from one shift to another, which is quick if they're close. The year and its
-// margins have to be whole days.
-pub fn Usage.slide(edit self, spans: [Span], from: Int, to: Int, amount: Int) -> Slide {
-  (earlier, later) = (min(from, to), max(from, to))
-  var total = Slide {}
-  for kind in 0..@days_held() {
-    (low, high) = @first_day_of(kind)
-    ceiling = if @days_in_year[kind] > 0 { @limits.year_ceiling } else { @limits.margin_ceiling }
-    var day = Slide {}
-    for span in touching(spans, low - @margin - later, high - @margin - earlier) {
-      // Only its ends change.
-      width = min(later - earlier, span.to - span.from)
-      extra = span.runs * amount * (to - from).sign()
-      head = @indexes(Span { ..span, to: span.from + width }, earlier, low, high)
-      tail = @indexes(Span { ..span, from: span.to - width }, later, low, high)
-      @change(head, -extra, ceiling, edit day)
-      @change(tail, extra, ceiling, edit day)
-    }
-
-    total.strain += day.strain * @days_in_year[kind]
-    total.breaches += day.breaches
-  }
-
-  total
-}
-
-// Adds to the loads of some minutes of one day, and counts what that does.
-inline fn Usage.change(edit self, minutes: (Int, Int), extra: Int, ceiling: Int, edit day: Slide) {
-  (from, to) = minutes
-  if from == to { return }
-  for before in @loads.stretch(from, to) {
-    day.strain += @added_strain(before, extra)
-    day.breaches += Int(before + extra > ceiling) - Int(before > ceiling)
-  }
-
-  @loads.add(from, to, extra)
-}
-
 // Returns where in `loads` the first day of a kind begins and ends.
-fn Usage.first_day_of(self, kind: Size) -> (Int, Int) {
+pub fn Usage.first_day_of(self, kind: Size) -> (Int, Int) {
   low = @loads.first_days[kind] * minutes_per_day
   (low, min(low + minutes_per_day, @loads.size))
 }
 
-// Returns the spans that have a minute from `from` up to `to`.
-fn touching(spans: [Span], from: Int, to: Int) -> [Span] {
-  rest = spans[spans.partition_point(span => span.to <= from)..]
-  rest.first_items(rest.find_where(span => span.from >= to) else rest.size)
-}
-
 // Whether the spans meet an overload within the year.
-pub fn Usage.is_overloaded_during(self, spans: [Span], shift: Int) -> Bool {
+pub fn Usage.is_overloaded_during(self, spans: [Span]) -> Bool {
   spans.any(span => {
-    (from, to) = @indexes(span, shift, @margin, @margin + @year_length)
+    (from, to) = @indexes(span, 0, @margin, @margin + @year_length)
     @loads.is_ever_above(@limits.capacity, from, to)
   })
 }
 
 // Returns the part of `loads[low..high]` that the shifted span covers.
-fn Usage.indexes(self, span: Span, shift: Int, low: Int, high: Int) -> (Int, Int) {
+pub fn Usage.indexes(self, span: Span, shift: Int, low: Int, high: Int) -> (Int, Int) {
   offset = @margin + shift
   ((span.from + offset).clamp(low, high), (span.to + offset).clamp(low, high))
 }
@@ -168,11 +110,6 @@ const baseline = i128.min_value()
 fn above_baseline(count: i128) -> Integer {
   if count < 0 { return Integer.from_i128(count - baseline) }
   Integer.from_i128(count).sub(Integer.from_i128(baseline))
-}
-
-fn clipped(spans: [Span], from: Int, to: Int) -> List<Span> {
-  touching(spans, from, to)
-    .map(span => Span { ..span, from: max(span.from, from), to: min(span.to, to) })
 }
 
 // What a job adds: strain, and minutes above a ceiling.
@@ -283,7 +220,7 @@ fn Usage.harms(
 // negative takes that away.
 inline fn Usage.count(self, edit harm: Harm, minute: Int, extra: Int, times: Int) {
   before = @loads.get(@margin + minute) else return
-  strain = @added_strain(before, extra) * times
+  strain = @limits.added_strain(before, extra) * times
   if 0 <= minute < @year_length {
     harm.strain_in_year += strain
     harm.breaches += times * Int(before + extra > @limits.year_ceiling)
@@ -291,10 +228,4 @@ inline fn Usage.count(self, edit harm: Harm, minute: Int, extra: Int, times: Int
     harm.strain_in_margins += strain
     harm.breaches += times * Int(before + extra > @limits.margin_ceiling)
   }
-}
-
-inline fn Usage.added_strain(self, before: Int, extra: Int) -> i128 {
-  (excess_before, excess) =
-    (max(before - @limits.capacity, 0), max(before + extra - @limits.capacity, 0))
-  i128(excess - excess_before) * (excess + excess_before)
 }

@@ -1,17 +1,15 @@
-expect spans_of([0, 2, 3, 10], 3) == [
-  Span { from: 0, to: 2, runs: 1 },
-  Span { from: 2, to: 3, runs: 2 },
-  Span { from: 3, to: 5, runs: 2 },
-  Span { from: 5, to: 6, runs: 1 },
-  Span { from: 10, to: 13, runs: 1 },
-]
+import ./spans { spans_of }
 
-type Small = Int where 1 <= it <= 4
-type Offset = Int where -6 <= it <= 12
+pub type Small = Int where 1 <= it <= 4
+pub type Offset = Int where -6 <= it <= 12
 
-fn rising(offsets: [Offset]) -> List<Int> { Set.of(offsets).keys().map(each => Int(each)).sorted() }
+pub fn rising(offsets: [Offset]) -> List<Int> {
+  Set.of(offsets).keys().map(each => Int(each)).sorted()
+}
 
-fn strain(loads: [Int], capacity: Int) -> Int { loads.sum(each => max(each - capacity, 0).pow(2)) }
+pub fn strain(loads: [Int], capacity: Int) -> Int {
+  loads.sum(each => max(each - capacity, 0).pow(2))
+}
 
 // What is added in the 11 minutes from `from` on, as far as there are loads for them.
 fn added_strain(before: [Int], after: [Int], from: Int, capacity: Int) -> Int {
@@ -57,7 +55,8 @@ test "costs and loads are what adding each run a minute at a time gives" (
     )
     raises_peak = peak(expected[2..13]) > 9 or peak(expected) > peak(loads)
     expect costs[at] == if raises_peak { none } else { Integer.from_int(added) }
-    expect usage.is_overloaded_during(spans, shift) == meets_overload
+    shifted = spans_of(rising(starts).map(start => start + shift), length)
+    expect usage.is_overloaded_during(shifted) == meets_overload
     usage.add(spans, shift, amount)
     expect usage.loads == unfolded(expected)
   }
@@ -96,33 +95,4 @@ test "folding the days that are alike changes no cost" (
     expect harm.strain_in_margins == alone.sum(each => each[at].strain_in_margins)
     expect harm.breaches == alone.sum(each => each[at].breaches)
   }
-}
-
-// The year has 4 days and each margin 1. The job runs on every other day, so there are two kinds.
-test "sliding a job changes the loads and the strain as lifting and placing it does" (
-  background: [Small; 5],
-  starts: List<Offset>,
-  from: Offset,
-  to: Offset,
-  length: Small,
-  capacity: Small,
-  ceiling: Small,
-) {
-  loads = List.filled_by(6 * 1440, at => Int(background[(at + at / 1440 % 2) % 5]))
-  all_starts = [-1, 1, 3, 5].flat_map(day => rising(starts).map(time => day * 1440 + time))
-  spans = spans_of(all_starts, length)
-  [before, after] = [from, to].map(shift => {
-    List.filled_by(loads.size, at => {
-      loads[at] + all_starts.count(start => 0 <= at - 1440 - shift - start < length)
-    })
-  }) else panic("there are two shifts")
-
-  limits = Limits { capacity, year_ceiling: ceiling, margin_ceiling: 9 }
-  var usage = Usage(limits, Folded(before, [0, 1, 0, 1, 0, 1]), 1440)
-  slide = usage.slide(spans, from, to, 1)
-  expect every at, load in after { usage.loads.get(at) == load }
-  expect slide.strain
-    == strain(after[1440..5 * 1440], capacity) - strain(before[1440..5 * 1440], capacity)
-  expect 3 * slide.breaches
-    == after.count(load => load > ceiling) - before.count(load => load > ceiling)
 }
