@@ -9,6 +9,7 @@ import ./costs { Costs }
 import ./folded { Folded, kinds_of_days }
 import ./jobs { Job, Overrun, Workload, with_overrun }
 import ./load
+import ./prices { price_shifts }
 import ./shifts { Shift, farthest_shift }
 import ./slides { slide }
 import ./spans { Span, spans_of }
@@ -140,7 +141,8 @@ pub fn Layout.denominator(self, jobs: [Job]) -> Integer {
 pub fn Layout.costs(self, job: Job, spans: [Span], shifts: [Int], denominator: Integer) -> Costs {
   var total = Costs(shifts.size, denominator)
   for name, amount in job.uses {
-    @with_usage(name, usage => total.add(usage.costs(spans, shifts, amount), usage.limits.capacity))
+    prices = @with_usage(name, usage => price_shifts(usage, spans, shifts, amount))
+    total.add(prices, @limits[name].capacity)
   }
 
   total
