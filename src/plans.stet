@@ -1,23 +1,11 @@
 // What the search has to work with, and where it has put each job so far.
 import big { Integer }
+import ./choices { Choices }
 import ./costs { Costs, outranking }
 import ./jobs { Job }
 import ./layout { Layout, Slides }
 import ./links { Link, minutes_early }
-import ./shifts { Reach }
 import ./spans { Span }
-
-// A job's shifts. Several may give the same schedule, and then only links can tell them apart. So
-// loads are always worked out at the smallest of them, of which a frequent job has few.
-pub data Choices {
-  all: List<Int>,       // In order, and with 0 among them.
-  distinct: List<Int>,  // The smallest for each schedule, in order.
-  // For each shift from `-reach` to `reach`, the one of those with its schedule.
-  smallest: List<i16>,
-  reach: Reach,
-}
-
-pub fn Choices.for_loads(self, shift: Int) -> Int { @smallest[@reach + shift] }
 
 pub data Plan {
   jobs: List<Job>,  // As they were first scheduled.
@@ -133,32 +121,13 @@ fn Plan.costs_for(
   shifts: [Int],
   denominator: Integer,
 ) -> Costs {
-  choices = @choices[job]
-  if choices.all.size == choices.distinct.size {
-    return @costs_at(aim, job, spans, shifts, denominator)
-  }
+  @choices[job].once_per_schedule(shifts, distinct => {
+    var total =
+      @layout.costs(@jobs[job], spans.typical, distinct, typical_denominator(aim, denominator))
+    if @counted_overruns(aim) is some(layout) {
+      total.add_all(layout.costs(@jobs[job], spans.overrun, distinct, denominator))
+    }
 
-  for_loads = shifts.map(shift => choices.for_loads(shift))
-  var distinct = for_loads.sorted()
-  distinct.dedup()
-  positions = for_loads.map(shift => distinct.partition_point(each => each < shift))
-  @costs_at(aim, job, spans, distinct, denominator).picked(positions)
-}
-
-// The same, for shifts that loads are worked out at.
-fn Plan.costs_at(
-  self,
-  aim: Aim,
-  job: Size,
-  spans: Spans,
-  shifts: [Int],
-  denominator: Integer,
-) -> Costs {
-  var total =
-    @layout.costs(@jobs[job], spans.typical, shifts, typical_denominator(aim, denominator))
-  if @counted_overruns(aim) is some(layout) {
-    total.add_all(layout.costs(@jobs[job], spans.overrun, shifts, denominator))
-  }
-
-  total
+    total
+  })
 }

@@ -4,12 +4,13 @@
 // with the pushes that it needs.
 import ./calendar { Calendar }
 import ./chains { Goal }
+import ./choices { Choices }
 import ./groups
 import ./harm { is_as_good, is_no_worse }
-import ./jobs { Job, Overrun, Workload }
+import ./jobs { Overrun, Workload }
 import ./layout { Layout }
 import ./links
-import ./plans { Choices, Plan }
+import ./plans { Plan }
 import ./proposal { Proposal, all_moved }
 import ./pushes
 import ./shifts { Leeway }
@@ -91,7 +92,7 @@ fn prepare(workload: Workload, calendar: Calendar, max_kept: Size) -> (Plan, Tur
   jobs = workload.jobs
   all_links = links.links_by_job(jobs, jobs.map(job => Leeway(job.allowance).reach()), calendar)
   choices =
-    List.filled_by(jobs.size, at => choices_for(jobs[at], not all_links[at].is_empty(), calendar))
+    List.filled_by(jobs.size, at => Choices(jobs[at], not all_links[at].is_empty(), calendar))
   can_move = choices.map(each => each.all.size > 1)
   var movers = List.filled_by(jobs.size, at => Size(at)).filter(at => can_move[at])
 
@@ -184,38 +185,6 @@ fn move_groups(edit plan: Plan, all_groups: [List<Size>], goal: Goal) {
       for job in group { perfect[job] = at }
     }
   }
-}
-
-// Returns the shifts that are allowed, can be written as a schedule and keep the number of runs. Of
-// those that give the same schedule, only the smallest is kept, unless the job is linked to
-// another: then it matters which of its runs goes where.
-fn choices_for(job: Job, is_linked: Bool, calendar: Calendar) -> Choices {
-  leeway = Leeway(job.allowance)
-  reach = leeway.reach()
-  if reach == 0 {
-    return Choices { all: [0], distinct: [0], smallest: [0], reach }
-  }
-
-  starts = job.schedule.starts(calendar, -reach, calendar.length + reach)
-  var all: List<Int> = [0], seen = Map.of_pairs([("{job.schedule}", 0)])
-  var smallest = List.filled(2 * reach + 1, i16(0))
-  for distance in 1..=reach {
-    for shift in [distance, -distance] {
-      if shift < -leeway.earlier or shift > leeway.later { continue }
-      if runs_in_year(starts, shift, calendar) != runs_in_year(starts, 0, calendar) { continue }
-      schedule = job.schedule.shifted(shift) else continue
-      first = seen.get_or_insert("{schedule}", shift)
-      smallest[reach + shift] = i16(first)
-      if is_linked or first == shift { all.push(shift) }
-    }
-  }
-
-  Choices { all: all.sorted(), distinct: seen.values().sorted(), smallest, reach }
-}
-
-fn runs_in_year(starts: [Int], shift: Int, calendar: Calendar) -> Int {
-  starts.partition_point(start => start + shift < calendar.length)
-    - starts.partition_point(start => start + shift < 0)
 }
 
 // Moves one job from its present shift to its best one that adds no minutes too early.

@@ -1,6 +1,6 @@
 import tasks
 import ./job_file
-import ./jobs { RunLength }
+import ./jobs { Job, RunLength }
 import ./model
 import ./proposing { proposal_for, shifts_for }
 import ./samples {
