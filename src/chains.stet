@@ -5,14 +5,12 @@
 // the best outlook. The estimates are never too high, and are exact for a plain chain. But they
 // take no account of the group's jobs meeting each other, so a job's true score is found as it's
 // placed.
-import big { Integer }
 import ./calendar { minutes_per_day }
+import ./goals { Goal }
 import ./links { Link, minutes_early }
 import ./plans { Plan, Spans }
 import ./scores { Place, Score, best_replies }
-
-// To cure early starts, strain is ignored, though no peak may rise.
-pub type Goal = cure | relieve
+import ./strains { Scale }
 
 data Member {
   job: Size,
@@ -23,7 +21,7 @@ data Member {
   last_pusher: Size?,           // The position of the last of those members.
 }
 
-data Group { members: List<Member>, positions: Map<Size, Size>, goal: Goal, denominator: Integer }
+data Group { members: List<Member>, positions: Map<Size, Size>, scale: Scale }
 
 // For a member's shift, the least that the later members add, and that with its own least score.
 data Outlook { shift: Int, later: Score, bound: Score }
@@ -88,7 +86,7 @@ fn Group.new(plan: Plan, jobs: [Size], goal: Goal, longest_step: Int?) -> Group 
     members.push(Member { job, choices, spans, outside, settled: outside + inward, last_pusher })
   }
 
-  Group { members, positions, goal, denominator: plan.denominator(jobs) }
+  Group { members, positions, scale: plan.scale(jobs, goal) }
 }
 
 // Returns the score that the group had.
@@ -121,13 +119,11 @@ fn places_for(
   })
 
   if allowed.is_empty() { return [] }
-  costs = plan.costs(member.job, member.spans, allowed.map(place => place.shift), group.denominator)
+  costs = plan.costs(member.job, member.spans, allowed.map(place => place.shift), group.scale)
   var places = List<Place>()
   for at, place in allowed {
-    strain = costs.numerators[at] else continue
-    var scored = copy place
-    if group.goal is :relieve { scored.score.strain = strain }
-    places.push(scored)
+    strain = costs.strains[at] else continue
+    places.push(Place { shift: place.shift, score: Score { ..place.score, strain } })
   }
 
   places

@@ -2,10 +2,10 @@
 // freshly expanded schedules, and by the year's own minutes.
 import big { Integer }
 import ./calendar { Calendar }
-import ./costs
 import ./jobs { Job, Resource }
 import ./load { loads_of_year }
 import ./order { early_in_all, minutes_too_early }
+import ./strains { weight_of }
 
 // Whether `one` has fewer minutes too early than `other`, or as many and no more strain.
 pub spec fn is_no_worse(
@@ -70,7 +70,7 @@ fn strain(jobs: [Job], resources: [Resource], calendar: Calendar, denominator: I
 
     loads = load.timeline(jobs, resource.name, calendar)
     prove loads == loads_of_year(jobs, resource.name, calendar)
-    weight = costs.weight_of(resource.capacity, denominator)
+    weight = weight_of(resource.capacity, denominator)
     prove weight.value() == denominator.value() / (resource.capacity * resource.capacity)
     total = total.add(Integer.from_i128(sum_squared_excess(loads, resource.capacity)).mul(weight))
   }

@@ -7,16 +7,19 @@ import random
 import ./calendar { Calendar }
 import ./costs { Costs }
 import ./folded { Folded, kinds_of_days }
+import ./goals { Goal, Lengths }
 import ./jobs { Job, Overrun, Workload, with_overrun }
 import ./load
 import ./prices { price_shifts }
 import ./shifts { Shift, farthest_shift }
 import ./slides { slide }
 import ./spans { Span, spans_of }
+import ./strains { Scale, Strain, weight_of }
 import ./usage { Limits, Usage }
 
 pub type Layout {
   pub readonly calendar: Calendar,
+  pub readonly lengths: Lengths,
   overrun: Overrun,
   jobs: List<Job>,     // As they were first scheduled, with the overrun in their lengths.
   shifts: List<Int?>,  // There's none for a job that is lifted.
@@ -38,6 +41,7 @@ pub fn Layout.new(
   needed = Set.of(moving.flat_map(index => workload.jobs[index].uses.keys()))
   var layout = Layout {
     calendar,
+    lengths: :typical,
     overrun: 0,
     jobs: workload.jobs,
     shifts: List.filled(workload.jobs.size, some(0)),
@@ -56,12 +60,13 @@ pub fn Layout.new(
 // Returns the same layout with longer runs, and gives it half of the room. Its loads have no
 // ceilings, since the promise about peaks is for the file's lengths.
 pub fn Layout.split_off(edit self, overrun: Overrun) -> Layout {
-  require @overrun == 0
+  require @lengths is :typical
 
   @max_kept_days /= 2
   @make_room()
   var longer = Layout {
     calendar: @calendar,
+    lengths: :overrun,
     overrun,
     jobs: @jobs.map(job => Job { ..job, length: with_overrun(job.length, overrun) }),
     shifts: @shifts,
@@ -131,21 +136,24 @@ pub fn Layout.is_overloaded_during(self, job: Job, spans: [Span]) -> Bool {
   job.uses.any((name, _) => @with_usage(name, usage => usage.is_overloaded_during(spans)))
 }
 
-// Returns a denominator with which these jobs' costs can be added to each other.
-pub fn Layout.denominator(self, jobs: [Job]) -> Integer {
-  capacities = jobs.flat_map(job => job.uses.map((name, _) => @limits[name].capacity))
-  costs.denominator_for(capacities)
+// Returns a scale on which these jobs' costs can be added to each other.
+pub fn Layout.scale(self, jobs: [Job], goal: Goal) -> Scale {
+  Scale(goal, jobs.flat_map(job => job.uses.map((name, _) => @limits[name].capacity)))
 }
 
-// Returns what it would cost to put back a job that was lifted, at each of the shifts.
-pub fn Layout.costs(self, job: Job, spans: [Span], shifts: [Int], denominator: Integer) -> Costs {
-  var total = Costs(shifts.size, denominator)
+// Adds what it would cost to put back a job that was lifted, at each of the shifts.
+pub fn Layout.add_costs(
+  self,
+  edit costs: Costs,
+  job: Job,
+  spans: [Span],
+  shifts: [Int],
+  scale: Scale,
+) {
   for name, amount in job.uses {
     prices = @with_usage(name, usage => price_shifts(usage, spans, shifts, amount))
-    total.add(prices, @limits[name].capacity)
+    costs.add(prices, @limits[name].capacity, @lengths, scale)
   }
-
-  total
 }
 
 // Takes away a job. `spans` are its runs as it was first scheduled.
@@ -186,13 +194,11 @@ pub fn Layout.slide(edit self, index: Size, job: Job, spans: [Span], to: Int, ed
   @shifts[index] = to
 }
 
-// Returns the strain that the slides have added, as a numerator.
-pub fn Layout.weigh(self, slides: Slides, denominator: Integer) -> Integer {
-  var total = Integer.from_int(0)
+// Adds the strain of the slides to `total`, if the scale counts it.
+pub fn Layout.add_strain(self, edit total: Strain, slides: Slides, scale: Scale) {
+  if not scale.goal.counts(@lengths) { return }
   for name, strain in slides.strains {
-    total =
-      total.add(Integer.from_i128(strain).mul(costs.weight_of(@limits[name].capacity, denominator)))
+    weight = weight_of(@limits[name].capacity, scale.denominator)
+    total.add(@lengths, Integer.from_i128(strain).mul(weight))
   }
-
-  total
 }

@@ -1,11 +1,12 @@
 // What the search has to work with, and where it has put each job so far.
-import big { Integer }
 import ./choices { Choices }
-import ./costs { Costs, outranking }
+import ./costs { Costs }
+import ./goals { Goal }
 import ./jobs { Job }
 import ./layout { Layout, Slides }
 import ./links { Link, minutes_early }
 import ./spans { Span }
+import ./strains { Scale, Strain }
 
 pub data Plan {
   jobs: List<Job>,  // As they were first scheduled.
@@ -14,15 +15,11 @@ pub data Plan {
   shifts: List<Int>,
   layout: Layout,                  // With the file's lengths, by which no peak may rise.
   overrun_layout: Layout? = none,  // With the longer runs, once room is being left for them.
-  aim: Aim = :typical,
 }
 
-// Whose strain counts. With `both`, that of the longer runs only settles ties.
-pub type Aim = typical | overruns | both
-
 // Returns the layout of the longer runs, if their strain counts.
-fn Plan.counted_overruns(self, aim: Aim) -> read Layout? {
-  if aim is :typical { none } else { @overrun_layout }
+fn Plan.counted_overruns(self, goal: Goal) -> read Layout? {
+  if goal.counts(:overrun) { @overrun_layout } else { none }
 }
 
 // When a job's runs are going, in each of the layouts.
@@ -44,8 +41,8 @@ pub fn Plan.spans(self, job: Size) -> Spans {
 }
 
 // Whether a job is at its first schedule, and meets no overload there that counts.
-pub fn Plan.is_content(self, job: Size, spans: Spans) -> Bool {
-  @shifts[job] == 0 and not match @counted_overruns(@aim) {
+pub fn Plan.is_content(self, job: Size, spans: Spans, goal: Goal) -> Bool {
+  @shifts[job] == 0 and not match @counted_overruns(goal) {
     some(layout) => layout.is_overloaded_during(@jobs[job], spans.overrun)
     none => @layout.is_overloaded_during(@jobs[job], spans.typical)
   }
@@ -76,58 +73,45 @@ pub fn Plan.slide(edit self, job: Size, spans: Spans, shift: Int, edit change: C
 }
 
 // Returns the strain that the change adds within the year.
-pub fn Plan.weigh(self, change: Change, denominator: Integer) -> Integer {
-  typical = @layout.weigh(change.typical, typical_denominator(@aim, denominator))
-  layout = @counted_overruns(@aim) else return typical
-  typical.add(layout.weigh(change.overrun, denominator))
+pub fn Plan.weigh(self, change: Change, scale: Scale) -> Strain {
+  var total = Strain {}
+  @layout.add_strain(edit total, change.typical, scale)
+  if @overrun_layout is some(layout) { layout.add_strain(edit total, change.overrun, scale) }
+  total
 }
 
-// Strain is multiplied by its denominator, so this sets how much that of typical runs counts.
-fn typical_denominator(aim: Aim, denominator: Integer) -> Integer {
-  match aim {
-    :typical => denominator
-    :overruns => Integer.from_int(0)
-    :both => outranking(denominator)
-  }
-}
-
-// Returns a denominator with which these jobs' costs can be added to each other.
-pub fn Plan.denominator(self, jobs: [Size]) -> Integer {
-  @layout.denominator(jobs.map(job => @jobs[job]))
+// Returns a scale on which these jobs' costs can be added to each other.
+pub fn Plan.scale(self, jobs: [Size], goal: Goal) -> Scale {
+  @layout.scale(jobs.map(job => @jobs[job]), goal)
 }
 
 // Returns what it would cost to put back a job that was lifted, at each of the shifts, in order.
-pub fn Plan.costs(self, job: Size, spans: Spans, shifts: [Int], denominator: Integer) -> Costs {
-  @costs_for(@aim, job, spans, shifts, denominator)
-}
-
-// Returns those of the shifts at which it costs the least.
-pub fn Plan.cheapest(self, job: Size, spans: Spans, take shifts: List<Int>) -> List<Int> {
-  // Typical runs rule out most shifts, so it's quicker to ask about them alone first.
-  aims: List<Aim> = if @aim is :both { [:typical, :overruns] } else { [@aim] }
-  var left = shifts
-  for aim in aims {
-    left = @costs_for(aim, job, spans, left, @denominator([job])).cheapest().map(at => left[at])
-  }
-
-  left
-}
-
-fn Plan.costs_for(
-  self,
-  aim: Aim,
-  job: Size,
-  spans: Spans,
-  shifts: [Int],
-  denominator: Integer,
-) -> Costs {
+pub fn Plan.costs(self, job: Size, spans: Spans, shifts: [Int], scale: Scale) -> Costs {
   @choices[job].once_per_schedule(shifts, distinct => {
-    var total =
-      @layout.costs(@jobs[job], spans.typical, distinct, typical_denominator(aim, denominator))
-    if @counted_overruns(aim) is some(layout) {
-      total.add_all(layout.costs(@jobs[job], spans.overrun, distinct, denominator))
+    var total = Costs(distinct.size)
+    @layout.add_costs(edit total, @jobs[job], spans.typical, distinct, scale)
+    if @counted_overruns(scale.goal) is some(layout) {
+      layout.add_costs(edit total, @jobs[job], spans.overrun, distinct, scale)
     }
 
     total
   })
+}
+
+// Returns those of the shifts at which a job that was lifted would cost the least.
+pub fn Plan.cheapest(
+  self,
+  job: Size,
+  spans: Spans,
+  take shifts: List<Int>,
+  goal: Goal,
+) -> List<Int> {
+  // Typical runs rule out most shifts, so it's quicker to ask about them alone first.
+  parts: List<Goal> = if goal is :leave_room { [:relieve, :relieve_overruns] } else { [goal] }
+  var left = shifts
+  for part in parts {
+    left = @costs(job, spans, left, @scale([job], part)).cheapest().map(at => left[at])
+  }
+
+  left
 }

@@ -2,18 +2,18 @@
 //
 // Moving a group can find what no one push would, but it goes by estimates, and a group may leave
 // out some of the jobs that have to be pushed. This does neither, so it has the last word.
-import big { Integer }
-import ./chains { Goal }
+import ./chains
+import ./goals { Goal }
 import ./plans { Change, Plan, Spans }
 import ./scores { Score }
+import ./strains { Scale }
 import ./trials { Trial }
 
 data Family {
   present: Score,              // Before any of them moves.
   open: Map<Size, List<Int>>,  // Each job's shifts that might be part of a gain, in order.
   spans: Map<Size, Spans>,
-  goal: Goal,
-  denominator: Integer,
+  scale: Scale,
 }
 
 // A job is pushed until no run is more too early than it is now, or than it was in the file.
@@ -32,8 +32,7 @@ pub fn push_each(edit plan: Plan, jobs: [Size], goal: Goal) -> Bool {
     present: prospects.present,
     open: prospects.open,
     spans: Map.of(jobs, job => (job, plan.spans(job))),
-    goal,
-    denominator: plan.denominator(jobs),
+    scale: plan.scale(jobs, goal),
   }
 
   var trial = Trial(plan, plan.shifts), has_moved = false
@@ -51,7 +50,7 @@ fn make_best(edit plan: Plan, edit trial: Trial, family: Family, mover: Size) ->
   for gain in find_gains(edit plan, edit trial, family, mover) {
     if set_up(edit trial, plan, family, gain.push)
         and tried.add(trial.loads_moved(plan).sorted())
-        and trial.make_if_better(edit plan, family.goal) {
+        and trial.make_if_it_serves(edit plan, family.scale.goal) {
       return true
     }
   }
@@ -93,7 +92,7 @@ fn try_in_turn(edit plan: Plan, edit trial: Trial, family: Family, pushes: [Push
     }
 
     if change.typical.breaches > 0 { continue }
-    if family.goal is :relieve { added.strain = plan.weigh(change, family.denominator) }
+    added.strain = plan.weigh(change, family.scale)
     if added.beats(Score {}) { gains.push(Gain { push, added }) }
   }
 

@@ -1,13 +1,13 @@
 // How good a way of placing some linked jobs is.
-import big { Integer }
 import ./links { Link }
+import ./strains { Strain }
 
 // Less is better, and each part only settles ties in those above it. None is negative in a job's
 // score, so a sum can only get worse as more jobs are added to it. What a move adds may be
 // negative.
 pub data Score {
   early: Int = 0,  // Minutes too early.
-  strain: Integer = Integer.from_int(0),
+  strain: Strain = Strain {},
   moved: Int = 0,  // Minutes moved, either way.
   moved_earlier: Int = 0,
 }
@@ -15,7 +15,7 @@ pub data Score {
 pub fn Score.plus(self, other: Score) -> Score {
   Score {
     early: @early + other.early,
-    strain: @strain.add(other.strain),
+    strain: @strain.plus(other.strain),
     moved: @moved + other.moved,
     moved_earlier: @moved_earlier + other.moved_earlier,
   }

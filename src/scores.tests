@@ -1,3 +1,4 @@
+import big { Integer }
 import ./calendar { Calendar }
 import ./job_file
 
@@ -7,8 +8,11 @@ test "minutes too early come first, then strain, then distance, and then later i
     Score { moved: 5 },
     Score { moved: 5, moved_earlier: 5 },
     Score { moved: 6 },
-    Score { strain: one },
-    Score { strain: one.shl(200) },
+    Score { strain: Strain { overrun: one } },
+    Score { strain: Strain { overrun: one.shl(200) } },
+    Score { strain: Strain { typical: one } },
+    Score { strain: Strain { typical: one, overrun: one } },
+    Score { strain: Strain { typical: one.shl(200) } },
     Score { early: 1 },
   ]
   for at, score in ranked {

@@ -3,8 +3,9 @@
 // then each group of linked jobs does, until none wants to move. Last, each job tries every shift
 // with the pushes that it needs.
 import ./calendar { Calendar }
-import ./chains { Goal }
+import ./chains
 import ./choices { Choices }
+import ./goals { Goal }
 import ./groups
 import ./harm { is_as_good, is_no_worse }
 import ./jobs { Overrun, Workload }
@@ -121,29 +122,26 @@ fn improve(edit plan: Plan, turns: Turns, goal: Goal) {
   if not turns.groups.is_empty() { push_all(edit plan, turns, goal) }
 }
 
-// The plan comes with the shifts that are proposed without overruns. Only `make_if_better` changes
-// them, and it never leaves typical runs worse off.
+// The plan comes with the shifts that are proposed without overruns. They only change by moves
+// that serve `:leave_room`, and those never leave typical runs worse off.
 fn leave_room(edit plan: Plan, turns: Turns, cured: [Int], overrun: Overrun) {
   plan.overrun_layout = plan.layout.split_off(overrun)
 
   // Jobs that are back to back can seldom make room one at a time, so it also starts afresh.
-  plan.aim = :overruns
-  roomy = settled_from(edit plan, turns, cured)
-
-  plan.aim = :both
+  roomy = settled_from(edit plan, turns, cured, :relieve_overruns)
   for start in [copy plan.shifts, roomy] {
-    found = settled_from(edit plan, turns, start)
-    _ = Trial(plan, found).make_if_better(edit plan, :relieve)
+    found = settled_from(edit plan, turns, start, :leave_room)
+    _ = Trial(plan, found).make_if_it_serves(edit plan, :leave_room)
   }
 
-  push_all(edit plan, turns, :relieve)
+  push_all(edit plan, turns, :leave_room)
 }
 
-// Returns where relieving overloads would take the jobs from `start`, and leaves them as they were.
-fn settled_from(edit plan: Plan, turns: Turns, start: [Int]) -> List<Int> {
+// Returns where the goal would take the jobs from `start`, and leaves them as they were.
+fn settled_from(edit plan: Plan, turns: Turns, start: [Int], goal: Goal) -> List<Int> {
   present = copy plan.shifts
   Trial(plan, start).make(edit plan)
-  settle(edit plan, turns, :relieve)
+  settle(edit plan, turns, goal)
   found = copy plan.shifts
   Trial(plan, present).make(edit plan)
   found
@@ -152,8 +150,8 @@ fn settled_from(edit plan: Plan, turns: Turns, start: [Int]) -> List<Int> {
 fn settle(edit plan: Plan, turns: Turns, goal: Goal) {
   for round in 1..=max_rounds {
     previous = copy plan.shifts
-    if goal is :relieve {
-      for mover in turns.movers { move_to_best(edit plan, mover) }
+    if goal is not :cure {
+      for mover in turns.movers { move_to_best(edit plan, mover, goal) }
     }
 
     if plan.shifts != previous and round % rounds_per_group_move != 0 { continue }
@@ -188,7 +186,7 @@ fn move_groups(edit plan: Plan, all_groups: [List<Size>], goal: Goal) {
 }
 
 // Moves one job from its present shift to its best one that adds no minutes too early.
-fn move_to_best(edit plan: Plan, mover: Size) {
+fn move_to_best(edit plan: Plan, mover: Size, goal: Goal) {
   present_early = plan.present_early(mover)
   choices = plan.choices[mover].all.filter(shift => {
     links.minutes_early(plan.links[mover], mover, shift, plan.shifts) is some(early)
@@ -196,10 +194,10 @@ fn move_to_best(edit plan: Plan, mover: Size) {
   })
 
   spans = plan.spans(mover)
-  if plan.is_content(mover, spans) { return }
+  if plan.is_content(mover, spans, goal) { return }
 
   plan.lift(mover, spans)
-  cheapest = plan.cheapest(mover, spans, choices)
+  cheapest = plan.cheapest(mover, spans, choices, goal)
 
   // A tie goes to the smaller shift, which also brings a job back once the others have made room,
   // and then to the later one.

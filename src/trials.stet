@@ -1,8 +1,8 @@
 // A move of several jobs at once, which is tried out before it's made.
-import big { Integer }
-import ./chains { Goal }
+import ./goals { Goal }
 import ./plans { Change, Plan }
 import ./scores { Score }
+import ./strains { Scale, Strain }
 
 pub type Trial {
   pub readonly shifts: List<Int>,  // For all jobs.
@@ -61,17 +61,23 @@ pub fn Trial.make(self, edit plan: Plan) {
   place_all(edit plan, @moved, @shifts)
 }
 
-// The same, but only if that betters the plan's score. Returns whether it did.
-pub fn Trial.make_if_better(self, edit plan: Plan, goal: Goal) -> Bool {
-  if plan.overrun_layout is not none and @harms_typical_runs(edit plan) { return false }
+// Makes the move if it betters the plan's score, unless the goal spares typical runs and the move
+// would harm them. Returns whether it was made.
+pub fn Trial.make_if_it_serves(self, edit plan: Plan, goal: Goal) -> Bool {
+  if goal.spares_typical_runs and @harms_typical_runs(edit plan) { return false }
+  @make_if_better(edit plan, goal)
+}
 
+// Makes the move if it betters the plan's score, and returns whether it did.
+fn Trial.make_if_better(self, edit plan: Plan, goal: Goal) -> Bool {
   var added = @change_without_strain(plan) else panic("the move keeps every link")
   previous = copy plan.shifts
   loaded = @loads_moved(plan).map(((job, _)) => job)
-  before = lift_all(edit plan, loaded)
+  scale = plan.scale(loaded, goal)
+  before = lift_all(edit plan, loaded, scale)
   place_all(edit plan, loaded, @shifts)
-  after = lift_all(edit plan, loaded)
-  if goal is :relieve { added.strain = after.sub(before) }
+  after = lift_all(edit plan, loaded, scale)
+  added.strain = after.minus(before)
 
   is_better = added.beats(Score {})
   place_all(edit plan, loaded, if is_better { @shifts } else { previous })
@@ -88,12 +94,12 @@ fn Trial.harms_typical_runs(self, edit plan: Plan) -> Bool {
 
   var change = Change {}
   for job in @moved { plan.slide(job, plan.spans(job), @shifts[job], edit change) }
-  strain = plan.layout.weigh(change.typical, plan.denominator(@moved))
+  strain = plan.weigh(change, plan.scale(@moved, :relieve))
   for job in @moved {
     plan.slide(job, plan.spans(job), plan.shifts[job], edit change)
   }
 
-  strain.sign() > 0
+  strain.typical.sign() > 0
 }
 
 fn early_in_year(plan: Plan, shifts: [Int]) -> Int {
@@ -110,15 +116,14 @@ fn early_in_year(plan: Plan, shifts: [Int]) -> Int {
 }
 
 // Returns the strain that the jobs added.
-fn lift_all(edit plan: Plan, jobs: [Size]) -> Integer {
-  denominator = plan.denominator(jobs)
-  var total = Integer.from_int(0)
+fn lift_all(edit plan: Plan, jobs: [Size], scale: Scale) -> Strain {
+  var total = Strain {}
   for _, job in reverse jobs {
     spans = plan.spans(job)
     plan.lift(job, spans)
-    [some(strain)] = plan.costs(job, spans, [plan.shifts[job]], denominator).numerators
+    [some(strain)] = plan.costs(job, spans, [plan.shifts[job]], scale).strains
       else panic("the shifts raise no peak")
-    total = total.add(strain)
+    total = total.plus(strain)
   }
 
   total
