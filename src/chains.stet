@@ -38,9 +38,8 @@ pub fn move_together(edit plan: Plan, jobs: [Size], goal: Goal, effort: Int) -> 
   outlooks = find_outlooks(plan, group, best)
   var leads = copy outlooks[0]
   leads.sort_with((a, b) => a.bound.beats(b.bound))
-  per_try = group.members.sum(
-    each => each.spans.typical.size + each.choices.size + plan.jobs[each.job].length
-  )
+  per_try =
+    group.members.sum(each => each.spans[0].size + each.choices.size + plan.jobs[each.job].length)
   for lead in leads.first_items(1 + effort / per_try) {
     if not lead.bound.beats(best) { break }
     best = try_lead(edit plan, group, lead, outlooks, best) else continue

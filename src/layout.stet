@@ -12,7 +12,7 @@ import ./jobs { Job, Overrun, Workload, with_overrun }
 import ./load
 import ./prices { price_shifts }
 import ./shifts { Shift, farthest_shift }
-import ./slides { slide }
+import ./slides { Tally, slide }
 import ./spans { Span, spans_of }
 import ./strains { Scale, Strain, weight_of }
 import ./usage { Limits, Usage }
@@ -150,6 +150,8 @@ pub fn Layout.add_costs(
   shifts: [Int],
   scale: Scale,
 ) {
+  // Typical runs can rule out a shift by its peak, even if their strain doesn't count.
+  if @lengths is :overrun and not scale.goal.counts(@lengths) { return }
   for name, amount in job.uses {
     prices = @with_usage(name, usage => price_shifts(usage, spans, shifts, amount))
     costs.add(prices, @limits[name].capacity, @lengths, scale)
@@ -176,28 +178,22 @@ pub fn Layout.place(edit self, index: Size, spans: [Span], shift: Int) {
   }
 }
 
-// What some slides have added to each resource's strain in the year, and to the minutes above a
-// ceiling.
-pub data Slides { strains: Map<Text, i128> = Map(), breaches: Int = 0 }
-
-// Moves a job that isn't lifted, and counts that in `slides`.
-pub fn Layout.slide(edit self, index: Size, job: Job, spans: [Span], to: Int, edit slides: Slides) {
+// Moves a job that isn't lifted, and counts that in `tally`.
+pub fn Layout.slide(edit self, index: Size, job: Job, spans: [Span], to: Int, edit tally: Tally) {
   from = @shifts[index] else panic("the job isn't lifted")
   if from == to { return }
   for name, amount in job.uses {
     if not @kept.has(name) { @keep(name, @work_out(name)) }
-    effect = slide(edit @kept[name], spans, from, to, amount)
-    if effect.strain != 0 { slides.strains.get_or_insert(name, 0) += effect.strain }
-    slides.breaches += effect.breaches
+    tally.add(@lengths, name, slide(edit @kept[name], spans, from, to, amount))
   }
 
   @shifts[index] = to
 }
 
-// Adds the strain of the slides to `total`, if the scale counts it.
-pub fn Layout.add_strain(self, edit total: Strain, slides: Slides, scale: Scale) {
+// Adds its part of the tally's strain to `total`, if the scale counts it.
+pub fn Layout.add_strain(self, edit total: Strain, tally: Tally, scale: Scale) {
   if not scale.goal.counts(@lengths) { return }
-  for name, strain in slides.strains {
+  for name, strain in tally.strains[Int(@lengths)] {
     weight = weight_of(@limits[name].capacity, scale.denominator)
     total.add(@lengths, Integer.from_i128(strain).mul(weight))
   }

@@ -2,9 +2,10 @@
 import ./choices { Choices }
 import ./costs { Costs }
 import ./goals { Goal }
-import ./jobs { Job }
-import ./layout { Layout, Slides }
+import ./jobs { Job, Overrun }
+import ./layout { Layout }
 import ./links { Link, minutes_early }
+import ./slides { Tally }
 import ./spans { Span }
 import ./strains { Scale, Strain }
 
@@ -13,17 +14,19 @@ pub data Plan {
   choices: List<Choices>,
   links: List<List<Frozen<Link>>>,
   shifts: List<Int>,
-  layout: Layout,                  // With the file's lengths, by which no peak may rise.
-  overrun_layout: Layout? = none,  // With the longer runs, once room is being left for them.
-}
-
-// Returns the layout of the longer runs, if their strain counts.
-fn Plan.counted_overruns(self, goal: Goal) -> read Layout? {
-  if goal.counts(:overrun) { @overrun_layout } else { none }
+  // The first has the file's lengths, by which no peak may rise. `add_overrun` adds another. All of
+  // them follow every move, and a goal says whose strain counts.
+  layouts: List<Layout>,
 }
 
 // When a job's runs are going, in each of the layouts.
-pub data Spans { typical: List<Span>, overrun: List<Span> }
+pub type Spans = List<List<Span>>
+
+// From now on it also follows the loads of longer runs, which a goal that counts them needs.
+pub fn Plan.add_overrun(edit self, overrun: Overrun) {
+  longer = @layouts[0].split_off(overrun)
+  @layouts.push(longer)
+}
 
 // Returns the minutes too early on a job's links.
 pub fn Plan.present_early(self, job: Size) -> Int {
@@ -33,65 +36,53 @@ pub fn Plan.present_early(self, job: Size) -> Int {
 
 pub fn Plan.spans(self, job: Size) -> Spans {
   distinct = @choices[job].distinct
-  (earliest, latest) = (distinct[0], distinct[distinct.size - 1])
-  Spans {
-    typical: @layout.spans(@jobs[job], earliest, latest),
-    overrun: @overrun_layout?.spans(@jobs[job], earliest, latest) else [],
-  }
+  @layouts.map(layout => layout.spans(@jobs[job], distinct[0], distinct[distinct.size - 1]))
 }
 
 // Whether a job is at its first schedule, and meets no overload there that counts.
 pub fn Plan.is_content(self, job: Size, spans: Spans, goal: Goal) -> Bool {
-  @shifts[job] == 0 and not match @counted_overruns(goal) {
-    some(layout) => layout.is_overloaded_during(@jobs[job], spans.overrun)
-    none => @layout.is_overloaded_during(@jobs[job], spans.typical)
-  }
+  // Longer runs meet every overload that shorter ones do, so only the longest are asked.
+  at = @layouts.find_last_where(layout => goal.counts(layout.lengths))
+    else panic("the goal counts some strain")
+  @shifts[job] == 0 and not @layouts[at].is_overloaded_during(@jobs[job], spans[at])
 }
 
 pub fn Plan.lift(edit self, job: Size, spans: Spans) {
-  @layout.lift(job, spans.typical)
-  if edit @overrun_layout is some(layout) { layout.lift(job, spans.overrun) }
+  for at in 0..@layouts.size { @layouts[at].lift(job, spans[at]) }
 }
 
 pub fn Plan.place(edit self, job: Size, spans: Spans, shift: Int) {
   for_loads = @choices[job].for_loads(shift)
-  @layout.place(job, spans.typical, for_loads)
-  if edit @overrun_layout is some(layout) { layout.place(job, spans.overrun, for_loads) }
+  for at in 0..@layouts.size { @layouts[at].place(job, spans[at], for_loads) }
   @shifts[job] = shift
 }
 
-// What some slides have done in each of the layouts.
-pub data Change { typical: Slides = Slides {}, overrun: Slides = Slides {} }
-
-// Moves a job's loads to a shift, to see what that changes. It leaves `shifts` alone.
-pub fn Plan.slide(edit self, job: Size, spans: Spans, shift: Int, edit change: Change) {
+// Moves a job's loads to a shift, and counts what that does in `tally`. It leaves `shifts` alone.
+pub fn Plan.slide(edit self, job: Size, spans: Spans, shift: Int, edit tally: Tally) {
   for_loads = @choices[job].for_loads(shift)
-  @layout.slide(job, @jobs[job], spans.typical, for_loads, edit change.typical)
-  if edit @overrun_layout is some(layout) {
-    layout.slide(job, @jobs[job], spans.overrun, for_loads, edit change.overrun)
+  for at in 0..@layouts.size {
+    @layouts[at].slide(job, @jobs[job], spans[at], for_loads, edit tally)
   }
 }
 
-// Returns the strain that the change adds within the year.
-pub fn Plan.weigh(self, change: Change, scale: Scale) -> Strain {
-  var total = Strain {}
-  @layout.add_strain(edit total, change.typical, scale)
-  if @overrun_layout is some(layout) { layout.add_strain(edit total, change.overrun, scale) }
-  total
+// Returns a scale on which these jobs' strains can be added to each other.
+pub fn Plan.scale(self, jobs: [Size], goal: Goal) -> Scale {
+  @layouts[0].scale(jobs.map(job => @jobs[job]), goal)
 }
 
-// Returns a scale on which these jobs' costs can be added to each other.
-pub fn Plan.scale(self, jobs: [Size], goal: Goal) -> Scale {
-  @layout.scale(jobs.map(job => @jobs[job]), goal)
+// Returns the strain that some slides have added within the year.
+pub fn Plan.weigh(self, tally: Tally, scale: Scale) -> Strain {
+  var total = Strain {}
+  for layout in @layouts { layout.add_strain(edit total, tally, scale) }
+  total
 }
 
 // Returns what it would cost to put back a job that was lifted, at each of the shifts, in order.
 pub fn Plan.costs(self, job: Size, spans: Spans, shifts: [Int], scale: Scale) -> Costs {
   @choices[job].once_per_schedule(shifts, distinct => {
     var total = Costs(distinct.size)
-    @layout.add_costs(edit total, @jobs[job], spans.typical, distinct, scale)
-    if @counted_overruns(scale.goal) is some(layout) {
-      layout.add_costs(edit total, @jobs[job], spans.overrun, distinct, scale)
+    for at, layout in @layouts {
+      layout.add_costs(edit total, @jobs[job], spans[at], distinct, scale)
     }
 
     total

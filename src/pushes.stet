@@ -4,8 +4,9 @@
 // out some of the jobs that have to be pushed. This does neither, so it has the last word.
 import ./chains
 import ./goals { Goal }
-import ./plans { Change, Plan, Spans }
+import ./plans { Plan, Spans }
 import ./scores { Score }
+import ./slides { Tally }
 import ./strains { Scale }
 import ./trials { Trial }
 
@@ -79,7 +80,7 @@ fn find_gains(edit plan: Plan, edit trial: Trial, family: Family, mover: Size) -
 // Each push has to go further than the last. That's mostly by a minute, so it's quick to slide the
 // loads along from one to the next.
 fn try_in_turn(edit plan: Plan, edit trial: Trial, family: Family, pushes: [Push]) -> List<Gain> {
-  var gains = List<Gain>(), slid = List<Size>(), change = Change {}
+  var gains = List<Gain>(), slid = List<Size>(), tally = Tally {}
   for push in pushes {
     if not set_up(edit trial, plan, family, push) { break }
     var added = trial.change_without_strain(plan) else continue
@@ -88,16 +89,16 @@ fn try_in_turn(edit plan: Plan, edit trial: Trial, family: Family, pushes: [Push
     slid.retain(job => trial.shifts[job] == plan.shifts[job])
     slid.extend(trial.moved)
     for job in slid {
-      plan.slide(job, family.spans[job], trial.shifts[job], edit change)
+      plan.slide(job, family.spans[job], trial.shifts[job], edit tally)
     }
 
-    if change.typical.breaches > 0 { continue }
-    added.strain = plan.weigh(change, family.scale)
+    if tally.breaches > 0 { continue }
+    added.strain = plan.weigh(tally, family.scale)
     if added.beats(Score {}) { gains.push(Gain { push, added }) }
   }
 
   for job in slid {
-    plan.slide(job, family.spans[job], plan.shifts[job], edit change)
+    plan.slide(job, family.spans[job], plan.shifts[job], edit tally)
   }
 
   gains

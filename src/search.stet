@@ -111,7 +111,7 @@ fn prepare(workload: Workload, calendar: Calendar, max_kept: Size) -> (Plan, Tur
     choices,
     links: all_links,
     shifts: List.filled(jobs.size, 0),
-    layout: Layout(workload, movers, calendar, max_kept),
+    layouts: [Layout(workload, movers, calendar, max_kept)],
   }
 
   (plan, turns)
@@ -125,7 +125,7 @@ fn improve(edit plan: Plan, turns: Turns, goal: Goal) {
 // The plan comes with the shifts that are proposed without overruns. They only change by moves
 // that serve `:leave_room`, and those never leave typical runs worse off.
 fn leave_room(edit plan: Plan, turns: Turns, cured: [Int], overrun: Overrun) {
-  plan.overrun_layout = plan.layout.split_off(overrun)
+  plan.add_overrun(overrun)
 
   // Jobs that are back to back can seldom make room one at a time, so it also starts afresh.
   roomy = settled_from(edit plan, turns, cured, :relieve_overruns)

@@ -419,7 +419,7 @@ test "with no peak in the way, aiming at overruns alone gives the shifts that lo
   (workload, calendar) = (job_file.parse(text + tower), Calendar.of(year.number))
   longer = workload.jobs.map(job => Job { ..job, length: model.longer(job.length, overrun) })
   var (plan, turns) = prepare(workload, calendar, max_kept_days)
-  plan.overrun_layout = plan.layout.split_off(overrun)
+  plan.add_overrun(overrun)
   settle(edit plan, turns, :relieve_overruns)
   expect plan.shifts == propose(Workload { ..workload, jobs: longer }, calendar).shifts
 }

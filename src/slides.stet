@@ -1,12 +1,27 @@
 // Slides a job's loads from one shift to another, without lifting it. Only the ends of its spans
 // change, so that's quick if the shifts are close.
+import ./goals { Lengths }
 import ./spans { Span, touching }
 import ./usage { Usage }
 
 // What a slide adds to a resource's strain in the year, and to its minutes above a ceiling.
 pub data Effect { strain: i128 = 0, breaches: Int = 0 }
 
-// The year and its margins have to be whole days.
+// The effects of many slides, added up.
+pub data Tally {
+  strains: [Map<Text, i128>; 2] = [Map(), Map()],  // For each of the Lengths, and each resource.
+  breaches: Int = 0,
+}
+
+pub fn Tally.add(edit self, lengths: Lengths, resource: Str, effect: Effect) {
+  if effect.strain != 0 {
+    @strains[Int(lengths)].get_or_insert(resource, 0) += effect.strain
+  }
+
+  @breaches += effect.breaches
+}
+
+// Moves a job's runs on one resource. The year and its margins have to be whole days.
 pub fn slide(edit usage: Usage, spans: [Span], from: Int, to: Int, amount: Int) -> Effect {
   (earlier, later) = (min(from, to), max(from, to))
   var total = Effect {}

@@ -1,7 +1,8 @@
 // A move of several jobs at once, which is tried out before it's made.
 import ./goals { Goal }
-import ./plans { Change, Plan }
+import ./plans { Plan }
 import ./scores { Score }
+import ./slides { Tally }
 import ./strains { Scale, Strain }
 
 pub type Trial {
@@ -92,11 +93,11 @@ fn Trial.harms_typical_runs(self, edit plan: Plan) -> Bool {
   early = early_in_year(plan, @shifts) - early_in_year(plan, plan.shifts)
   if early != 0 { return early > 0 }
 
-  var change = Change {}
-  for job in @moved { plan.slide(job, plan.spans(job), @shifts[job], edit change) }
-  strain = plan.weigh(change, plan.scale(@moved, :relieve))
+  var tally = Tally {}
+  for job in @moved { plan.slide(job, plan.spans(job), @shifts[job], edit tally) }
+  strain = plan.weigh(tally, plan.scale(@moved, :relieve))
   for job in @moved {
-    plan.slide(job, plan.spans(job), plan.shifts[job], edit change)
+    plan.slide(job, plan.spans(job), plan.shifts[job], edit tally)
   }
 
   strain.typical.sign() > 0
