@@ -9,19 +9,23 @@ import ./calendar { minutes_per_day }
 import ./goals { Goal }
 import ./links { Link, minutes_early }
 import ./plans { Plan, Spans }
-import ./scores { Place, Score, best_replies }
+import ./scores { Distance, Place, Score, best_replies }
 import ./strains { Scale }
 
 data Member {
   job: Size,
   choices: List<Int>,
-  spans: Spans,
   outside: List<Frozen<Link>>,  // Its links to jobs that aren't in the group.
   settled: List<Frozen<Link>>,  // Those, and its links to the members that are placed before it.
   last_pusher: Size?,           // The position of the last of those members.
 }
 
-data Group { members: List<Member>, positions: Map<Size, Size>, scale: Scale }
+data Group {
+  members: List<Member>,
+  positions: Map<Size, Size>,
+  spans: Map<Size, Spans>,
+  scale: Scale,
+}
 
 // For a member's shift, the least that the later members add, and that with its own least score.
 data Outlook { shift: Int, later: Score, bound: Score }
@@ -38,15 +42,19 @@ pub fn move_together(edit plan: Plan, jobs: [Size], goal: Goal, effort: Int) -> 
   outlooks = find_outlooks(plan, group, best)
   var leads = copy outlooks[0]
   leads.sort_with((a, b) => a.bound.beats(b.bound))
-  per_try =
-    group.members.sum(each => each.spans[0].size + each.choices.size + plan.jobs[each.job].length)
+  per_try = group.members.sum(
+    each => group.spans[each.job][0].size + each.choices.size + plan.jobs[each.job].length
+  )
   for lead in leads.first_items(1 + effort / per_try) {
     if not lead.bound.beats(best) { break }
     best = try_lead(edit plan, group, lead, outlooks, best) else continue
     best_shifts = jobs.map(job => plan.shifts[job])
   }
 
-  for at, member in group.members { plan.place(member.job, member.spans, best_shifts[at]) }
+  for at, member in group.members {
+    plan.place(member.job, group.spans[member.job], best_shifts[at])
+  }
+
   not leads.any(lead => lead.bound.beats(best))
 }
 
@@ -62,7 +70,7 @@ pub fn prospects(edit plan: Plan, jobs: [Size], goal: Goal) -> Prospects? {
   present = lift_group(edit plan, group)
   outlooks = find_outlooks(plan, group, present)
   for member in group.members {
-    plan.place(member.job, member.spans, plan.shifts[member.job])
+    plan.place(member.job, group.spans[member.job], plan.shifts[member.job])
   }
 
   if outlooks[0].is_empty() { return none }
@@ -81,24 +89,29 @@ fn Group.new(plan: Plan, jobs: [Size], goal: Goal, longest_step: Int?) -> Group 
     choices = plan.choices[job].all.filter(
       shift => not (longest_step is some(step) and (shift - plan.shifts[job]).abs() > step)
     )
-    spans = plan.spans(job)
-    members.push(Member { job, choices, spans, outside, settled: outside + inward, last_pusher })
+    members.push(Member { job, choices, outside, settled: outside + inward, last_pusher })
   }
 
-  Group { members, positions, scale: plan.scale(jobs, goal) }
+  spans = Map.of(jobs, job => (job, plan.spans(job)))
+  Group { members, positions, spans, scale: plan.scale(jobs, goal) }
 }
 
 // Returns the score that the group had.
 fn lift_group(edit plan: Plan, group: Group) -> Score {
-  var total = Score {}
-  for _, member in reverse group.members {
-    plan.lift(member.job, member.spans)
-    [place] = places_for(plan, group, member, member.settled, [plan.shifts[member.job]], none)
-      else panic("the present shifts keep every promise")
-    total = total.plus(place.score)
+  jobs = group.members.map(member => member.job)
+  var total = Score { strain: plan.lift_all(jobs, group.scale, group.spans) }
+  for member in group.members {
+    own = score_without_strain(plan, member.job, member.settled, plan.shifts[member.job])
+      else panic("the present shifts keep every link")
+    total = total.plus(own)
   }
 
   total
+}
+
+// Scores a job's shift by these links, or returns none if it would break one.
+fn score_without_strain(plan: Plan, job: Size, links: [Frozen<Link>], shift: Int) -> Score? {
+  Score { early: try minutes_early(links, job, shift, plan.shifts), moved: Distance(shift) }
 }
 
 // Scores a lifted member at those of the shifts that keep these links and raise no peak. It leaves
@@ -112,13 +125,13 @@ fn places_for(
   to_beat: Score?,
 ) -> List<Place> {
   allowed = shifts.filter_map(shift => {
-    early = try minutes_early(links, member.job, shift, plan.shifts)
-    score = Score { early, moved: shift.abs(), moved_earlier: max(-shift, 0) }
+    score = try score_without_strain(plan, member.job, links, shift)
     if to_beat is some(limit) and not score.beats(limit) { none } else { Place { shift, score } }
   })
 
   if allowed.is_empty() { return [] }
-  costs = plan.costs(member.job, member.spans, allowed.map(place => place.shift), group.scale)
+  costs =
+    plan.costs(member.job, group.spans[member.job], allowed.map(place => place.shift), group.scale)
   var places = List<Place>()
   for at, place in allowed {
     strain = costs.strains[at] else continue
@@ -185,11 +198,11 @@ fn try_lead(
       best_place(plan, group, member, if at == 0 { [copy lead] } else { outlooks[at] }) else break
     total = total.plus(place.score)
     if not total.beats(to_beat) { break }
-    plan.place(member.job, member.spans, place.shift)
+    plan.place(member.job, group.spans[member.job], place.shift)
     placed += 1
   }
 
-  for member in group.members[..placed] { plan.lift(member.job, member.spans) }
+  for member in group.members[..placed] { plan.lift(member.job, group.spans[member.job]) }
   if placed == group.members.size { total } else { none }
 }
 

@@ -51,6 +51,26 @@ pub fn Plan.lift(edit self, job: Size, spans: Spans) {
   for at in 0..@layouts.size { @layouts[at].lift(job, spans[at]) }
 }
 
+// Lifts the jobs, from the last to the first, and returns the strain that they had added. It works
+// out the spans of any that aren't in `known`, one job at a time, since they can be large.
+pub fn Plan.lift_all(
+  edit self,
+  jobs: [Size],
+  scale: Scale,
+  known: Map<Size, Spans> = Map(),
+) -> Strain {
+  var total = Strain {}
+  for _, job in reverse jobs {
+    spans = known.get(job) else @spans(job)
+    @lift(job, spans)
+    [some(strain)] = @costs(job, spans, [@shifts[job]], scale).strains
+      else panic("the present shifts raise no peak")
+    total = total.plus(strain)
+  }
+
+  total
+}
+
 pub fn Plan.place(edit self, job: Size, spans: Spans, shift: Int) {
   for_loads = @choices[job].for_loads(shift)
   for at in 0..@layouts.size { @layouts[at].place(job, spans[at], for_loads) }

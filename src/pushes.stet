@@ -83,7 +83,7 @@ fn try_in_turn(edit plan: Plan, edit trial: Trial, family: Family, pushes: [Push
   var gains = List<Gain>(), slid = List<Size>(), tally = Tally {}
   for push in pushes {
     if not set_up(edit trial, plan, family, push) { break }
-    var added = trial.change_without_strain(plan) else continue
+    var added = trial.added_without_strain(plan) else continue
     if added.early > 0 or family.present.strain.is_zero() and not added.beats(Score {}) { continue }
 
     slid.retain(job => trial.shifts[job] == plan.shifts[job])

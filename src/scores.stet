@@ -2,29 +2,44 @@
 import ./links { Link }
 import ./strains { Strain }
 
+// How far some jobs have moved, in minutes. The shorter distance is better, and then the later.
+pub data Distance { either_way: Int = 0, earlier: Int = 0 }
+
+pub Distance is Ordered
+
+pub fn Distance.new(shift: Int) -> Distance {
+  Distance { either_way: shift.abs(), earlier: max(-shift, 0) }
+}
+
+pub fn Distance.plus(self, other: Distance) -> Distance {
+  Distance { either_way: @either_way + other.either_way, earlier: @earlier + other.earlier }
+}
+
+pub fn Distance.minus(self, other: Distance) -> Distance {
+  Distance { either_way: @either_way - other.either_way, earlier: @earlier - other.earlier }
+}
+
 // Less is better, and each part only settles ties in those above it. None is negative in a job's
 // score, so a sum can only get worse as more jobs are added to it. What a move adds may be
 // negative.
 pub data Score {
   early: Int = 0,  // Minutes too early.
   strain: Strain = Strain {},
-  moved: Int = 0,  // Minutes moved, either way.
-  moved_earlier: Int = 0,
+  moved: Distance = Distance {},
 }
 
 pub fn Score.plus(self, other: Score) -> Score {
   Score {
     early: @early + other.early,
     strain: @strain.plus(other.strain),
-    moved: @moved + other.moved,
-    moved_earlier: @moved_earlier + other.moved_earlier,
+    moved: @moved.plus(other.moved),
   }
 }
 
 // `handicap` is added to its minutes too early.
 pub fn Score.beats(self, other: Score, handicap: Int = 0) -> Bool {
   if @early + handicap != other.early { return @early + handicap < other.early }
-  (@strain.compare(other.strain), @moved, @moved_earlier) < (0, other.moved, other.moved_earlier)
+  (@strain.compare(other.strain), @moved) < (0, other.moved)
 }
 
 // A shift that a job could take.

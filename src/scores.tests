@@ -5,9 +5,9 @@ import ./job_file
 test "minutes too early come first, then strain, then distance, and then later is better" {
   one = Integer.from_int(1)
   ranked = [
-    Score { moved: 5 },
-    Score { moved: 5, moved_earlier: 5 },
-    Score { moved: 6 },
+    Score { moved: Distance(5) },
+    Score { moved: Distance(-5) },
+    Score { moved: Distance(6) },
     Score { strain: Strain { overrun: one } },
     Score { strain: Strain { overrun: one.shl(200) } },
     Score { strain: Strain { typical: one } },
@@ -39,7 +39,7 @@ test "the best replies are those that trying every place finds" (
   var places = List<Place>()
   for at, drawn in scores {
     (early, moved) = drawn else continue
-    places.push(Place { shift: at - 12, score: Score { early, moved } })
+    places.push(Place { shift: at - 12, score: Score { early, moved: Distance(moved) } })
   }
 
   replies = best_replies(link, if is_leader { 0 } else { 1 }, shifts, places)

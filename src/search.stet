@@ -14,6 +14,7 @@ import ./links
 import ./plans { Plan }
 import ./proposal { Proposal, all_moved }
 import ./pushes
+import ./scores { Distance }
 import ./shifts { Leeway }
 import ./trials { Trial }
 
@@ -199,9 +200,8 @@ fn move_to_best(edit plan: Plan, mover: Size, goal: Goal) {
   plan.lift(mover, spans)
   cheapest = plan.cheapest(mover, spans, choices, goal)
 
-  // A tie goes to the smaller shift, which also brings a job back once the others have made room,
-  // and then to the later one.
-  best = cheapest.min_by(shift => (shift.abs(), -shift))
-    else panic("the present shift is under every ceiling")
+  // A tie goes by distance, which also brings a job back once the others have made room.
+  best =
+    cheapest.min_by(shift => Distance(shift)) else panic("the present shift is under every ceiling")
   plan.place(mover, spans, best)
 }

@@ -1,9 +1,8 @@
 // A move of several jobs at once, which is tried out before it's made.
 import ./goals { Goal }
 import ./plans { Plan }
-import ./scores { Score }
+import ./scores { Distance, Score }
 import ./slides { Tally }
-import ./strains { Scale, Strain }
 
 pub type Trial {
   pub readonly shifts: List<Int>,  // For all jobs.
@@ -29,22 +28,21 @@ pub fn Trial.reset(edit self, plan: Plan) {
 }
 
 // Returns what it would add to the plan's score, apart from strain, or none if it breaks a link.
-pub fn Trial.change_without_strain(self, plan: Plan) -> Score? {
-  var change = Score {}
+pub fn Trial.added_without_strain(self, plan: Plan) -> Score? {
+  var added = Score {}
   for job in @moved {
     (was, shift) = (plan.shifts[job], @shifts[job])
-    change.moved += shift.abs() - was.abs()
-    change.moved_earlier += max(-shift, 0) - max(-was, 0)
+    added.moved = added.moved.plus(Distance(shift).minus(Distance(was)))
     for link in plan.links[job] {
       other = link.other(job)
       is_counted = other < job and @shifts[other] != plan.shifts[other]
       if is_counted { continue }
-      change.early += try link.early_with(job, shift, @shifts[other])
-      change.early -= try link.early_with(job, was, plan.shifts[other])
+      added.early += try link.early_with(job, shift, @shifts[other])
+      added.early -= try link.early_with(job, was, plan.shifts[other])
     }
   }
 
-  change
+  added
 }
 
 // Returns the jobs whose loads it would move, and where to. A frequent job's may stay as they are.
@@ -71,13 +69,13 @@ pub fn Trial.make_if_it_serves(self, edit plan: Plan, goal: Goal) -> Bool {
 
 // Makes the move if it betters the plan's score, and returns whether it did.
 fn Trial.make_if_better(self, edit plan: Plan, goal: Goal) -> Bool {
-  var added = @change_without_strain(plan) else panic("the move keeps every link")
+  var added = @added_without_strain(plan) else panic("the move keeps every link")
   previous = copy plan.shifts
   loaded = @loads_moved(plan).map(((job, _)) => job)
   scale = plan.scale(loaded, goal)
-  before = lift_all(edit plan, loaded, scale)
+  before = plan.lift_all(loaded, scale)
   place_all(edit plan, loaded, @shifts)
-  after = lift_all(edit plan, loaded, scale)
+  after = plan.lift_all(loaded, scale)
   added.strain = after.minus(before)
 
   is_better = added.beats(Score {})
@@ -111,20 +109,6 @@ fn early_in_year(plan: Plan, shifts: [Int]) -> Int {
       total += link.early_in_year(shifts[job], shifts[link.leader])
         else panic("the shifts keep every link")
     }
-  }
-
-  total
-}
-
-// Returns the strain that the jobs added.
-fn lift_all(edit plan: Plan, jobs: [Size], scale: Scale) -> Strain {
-  var total = Strain {}
-  for _, job in reverse jobs {
-    spans = plan.spans(job)
-    plan.lift(job, spans)
-    [some(strain)] = plan.costs(job, spans, [plan.shifts[job]], scale).strains
-      else panic("the shifts raise no peak")
-    total = total.plus(strain)
   }
 
   total
