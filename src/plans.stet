@@ -34,6 +34,9 @@ pub fn Plan.present_early(self, job: Size) -> Int {
     else panic("the present shifts keep every link")
 }
 
+// Whether no run is too early on any of these jobs' links.
+pub fn Plan.are_cured(self, jobs: [Size]) -> Bool { jobs.all(job => @present_early(job) == 0) }
+
 pub fn Plan.spans(self, job: Size) -> Spans {
   distinct = @choices[job].distinct
   @layouts.map(layout => layout.spans(@jobs[job], distinct[0], distinct[distinct.size - 1]))

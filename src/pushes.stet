@@ -2,8 +2,8 @@
 //
 // Moving a group can find what no one push would, but it goes by estimates, and a group may leave
 // out some of the jobs that have to be pushed. This does neither, so it has the last word.
-import ./chains
 import ./goals { Goal }
+import ./lineups { Lineup }
 import ./plans { Plan, Spans }
 import ./scores { Score }
 import ./slides { Tally }
@@ -26,22 +26,34 @@ data Push { mover: Size, shift: Int, standard: Standard }
 // an overload out of the year.
 data Gain { push: Push, added: Score }
 
-// Each job in turn makes its best move, if any is a gain. Returns whether any moved.
-pub fn push_each(edit plan: Plan, jobs: [Size], goal: Goal) -> Bool {
-  prospects = chains.prospects(edit plan, jobs, goal) else return false
-  family = Family {
-    present: prospects.present,
-    open: prospects.open,
-    spans: Map.of(jobs, job => (job, plan.spans(job))),
-    scale: plan.scale(jobs, goal),
-  }
+// Whether any of a family's jobs moved in its turn.
+pub type Turn = moved | idle
 
-  var trial = Trial(plan, plan.shifts), has_moved = false
+// Each job in turn makes its best move, if any is a gain.
+pub fn push_each(edit plan: Plan, jobs: [Size], goal: Goal) -> Turn {
+  family = survey(edit plan, jobs, goal) else return :idle
+  var trial = Trial(plan, plan.shifts), turn = Turn.idle
   for mover in jobs {
-    if make_best(edit plan, edit trial, family, mover) { has_moved = true }
+    if make_best(edit plan, edit trial, family, mover) { turn = :moved }
   }
 
-  has_moved
+  turn
+}
+
+// Finds which shifts are worth trying, and leaves the jobs where they were. Returns none if they
+// can't be placed better.
+fn survey(edit plan: Plan, jobs: [Size], goal: Goal) -> Family? {
+  if goal is :cure and plan.are_cured(jobs) { return none }
+
+  lineup = Lineup(plan, jobs, goal)
+  shifts = jobs.map(job => plan.shifts[job])
+  present = lineup.lift(edit plan)
+  outlooks = lineup.outlooks(plan, present)
+  lineup.place(edit plan, shifts)
+  if outlooks[0].is_empty() { return none }
+
+  open = Map.of(jobs, job => (job, outlooks[lineup.positions[job]].map(each => each.shift)))
+  Family { present, open, spans: lineup.spans, scale: lineup.scale }
 }
 
 // Makes the best of the mover's gains that isn't refused, and returns whether there was one.

@@ -166,7 +166,7 @@ fn push_all(edit plan: Plan, turns: Turns, goal: Goal) {
   var idle = 0
   for _ in 1..=max_rounds {
     for family in turns.families {
-      idle = if pushes.push_each(edit plan, family, goal) { 0 } else { idle + 1 }
+      idle = if pushes.push_each(edit plan, family, goal) is :moved { 0 } else { idle + 1 }
       if idle == turns.families.size { return }
     }
   }
@@ -180,7 +180,8 @@ fn move_groups(edit plan: Plan, all_groups: [List<Size>], goal: Goal) {
       continue
     }
 
-    if chains.move_together(edit plan, group, goal, effort_per_round.ceil_div(all_groups.size)) {
+    effort = effort_per_round.ceil_div(all_groups.size)
+    if chains.move_together(edit plan, group, goal, effort) is :perfect {
       for job in group { perfect[job] = at }
     }
   }
