@@ -23,7 +23,7 @@ pub fn Costs.add(edit self, prices: [Integer?], capacity: Int, lengths: Lengths,
         and price is some(more)
         and not more.is_zero()
         and edit @strains[at] is some(sum) {
-      sum.add(lengths, more.mul(weight))
+      sum = sum.plus(Strain(lengths, more.mul(weight)))
     }
   }
 }
@@ -42,7 +42,7 @@ pub fn Costs.cheapest(self) -> List<Size> {
       (positions, least) = ([], cost)
     }
 
-    if least == cost { positions.push(at) }
+    if least is some(so_far) and cost.compare(so_far) == 0 { positions.push(at) }
   }
 
   positions

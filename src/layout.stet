@@ -190,11 +190,14 @@ pub fn Layout.slide(edit self, index: Size, job: Job, spans: [Span], to: Int, ed
   @shifts[index] = to
 }
 
-// Adds its part of the tally's strain to `total`, if the scale counts it.
-pub fn Layout.add_strain(self, edit total: Strain, tally: Tally, scale: Scale) {
-  if not scale.goal.counts(@lengths) { return }
+// Returns its own part of the tally's strain, which is 0 if the scale doesn't count it.
+pub fn Layout.weigh(self, tally: Tally, scale: Scale) -> Strain {
+  var total = Strain {}
+  if not scale.goal.counts(@lengths) { return total }
   for name, strain in tally.strains[Int(@lengths)] {
     weight = weight_of(@limits[name].capacity, scale.denominator)
-    total.add(@lengths, Integer.from_i128(strain).mul(weight))
+    total = total.plus(Strain(@lengths, Integer.from_i128(strain).mul(weight)))
   }
+
+  total
 }

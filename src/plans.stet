@@ -96,7 +96,7 @@ pub fn Plan.scale(self, jobs: [Size], goal: Goal) -> Scale {
 // Returns the strain that some slides have added within the year.
 pub fn Plan.weigh(self, tally: Tally, scale: Scale) -> Strain {
   var total = Strain {}
-  for layout in @layouts { layout.add_strain(edit total, tally, scale) }
+  for layout in @layouts { total = total.plus(layout.weigh(tally, scale)) }
   total
 }
 

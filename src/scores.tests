@@ -8,11 +8,11 @@ test "minutes too early come first, then strain, then distance, and then later i
     Score { moved: Distance(5) },
     Score { moved: Distance(-5) },
     Score { moved: Distance(6) },
-    Score { strain: Strain { overrun: one } },
-    Score { strain: Strain { overrun: one.shl(200) } },
-    Score { strain: Strain { typical: one } },
-    Score { strain: Strain { typical: one, overrun: one } },
-    Score { strain: Strain { typical: one.shl(200) } },
+    Score { strain: Strain(:overrun, one) },
+    Score { strain: Strain(:overrun, one.shl(200)) },
+    Score { strain: Strain(:typical, one) },
+    Score { strain: Strain(:typical, one).plus(Strain(:overrun, one)) },
+    Score { strain: Strain(:typical, one.shl(200)) },
     Score { early: 1 },
   ]
   for at, score in ranked {

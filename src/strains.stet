@@ -24,27 +24,54 @@ pub fn weight_of(capacity: Int, denominator: Integer) -> Integer {
 }
 
 // The numerators of the two fractions. One that the goal doesn't count stays at 0.
-pub data Strain { typical: Integer = Integer.from_int(0), overrun: Integer = Integer.from_int(0) }
+data Parts { typical: Integer = Integer.from_int(0), overrun: Integer = Integer.from_int(0) }
 
-pub fn Strain.add(edit self, lengths: Lengths, numerator: Integer) {
-  match lengths {
-    :typical => @typical = @typical.add(numerator)
-    :overrun => @overrun = @overrun.add(numerator)
-  }
+// The search holds and copies a great many, so the parts are shared, and a strain of 0 has none.
+pub data Strain { parts: Frozen<Parts>? = none }
+
+pub fn Strain.new(lengths: Lengths, take numerator: Integer) -> Strain {
+  Strain.of_parts(match lengths {
+    :typical => Parts { typical: numerator }
+    :overrun => Parts { overrun: numerator }
+  })
 }
 
+fn Strain.of_parts(take parts: Parts) -> Strain {
+  if parts.typical.is_zero() and parts.overrun.is_zero() { return Strain {} }
+  Strain { parts: Frozen.of(parts) }
+}
+
+pub fn Strain.is_zero(self) -> Bool { @parts is none }
+
 pub fn Strain.plus(self, other: Strain) -> Strain {
-  Strain { typical: @typical.add(other.typical), overrun: @overrun.add(other.overrun) }
+  own = @parts else return other
+  more = other.parts else return self
+  Strain.of_parts(Parts {
+    typical: sum(own.typical, more.typical),
+    overrun: sum(own.overrun, more.overrun),
+  })
+}
+
+// Adding takes time even with 0, which one of the parts usually is.
+fn sum(a: Integer, b: Integer) -> Integer {
+  if b.is_zero() { a } else { a.add(b) }
 }
 
 pub fn Strain.minus(self, other: Strain) -> Strain {
-  Strain { typical: @typical.sub(other.typical), overrun: @overrun.sub(other.overrun) }
+  less = other.parts else return self
+  @plus(Strain.of_parts(Parts { typical: less.typical.neg(), overrun: less.overrun.neg() }))
 }
 
-pub fn Strain.is_zero(self) -> Bool { @typical.is_zero() and @overrun.is_zero() }
-
-// Returns a negative number if it's the less, and 0 for a tie. The longer runs only settle ties.
+// Returns a negative number if it's less than the other, and 0 for a tie. The longer runs only
+// settle ties.
 pub fn Strain.compare(self, other: Strain) -> Int {
-  order = @typical.compare(other.typical)
-  if order != 0 { order } else { @overrun.compare(other.overrun) }
+  own = @parts else return -other.sign()
+  others = other.parts else return @sign()
+  order = own.typical.compare(others.typical)
+  if order != 0 { order } else { own.overrun.compare(others.overrun) }
+}
+
+pub fn Strain.sign(self) -> Int {
+  parts = @parts else return 0
+  if parts.typical.is_zero() { parts.overrun.sign() } else { parts.typical.sign() }
 }

@@ -98,7 +98,7 @@ fn Trial.harms_typical_runs(self, edit plan: Plan) -> Bool {
     plan.slide(job, plan.spans(job), plan.shifts[job], edit tally)
   }
 
-  strain.typical.sign() > 0
+  strain.sign() > 0
 }
 
 fn early_in_year(plan: Plan, shifts: [Int]) -> Int {
