@@ -35,14 +35,15 @@ pub fn Costs.picked(self, positions: [Int]) -> Costs {
 
 // Returns the positions of the shifts that cost the least, of those that raise no peak.
 pub fn Costs.cheapest(self) -> List<Size> {
-  var positions = List<Size>(), least: Strain? = none
+  var positions = List<Size>(), least = Strain {}
   for at, strain in @strains {
     cost = strain else continue
-    if least is none or least is some(so_far) and cost.compare(so_far) < 0 {
-      (positions, least) = ([], cost)
+    order = cost.compare(least)
+    if positions.is_empty() or order < 0 {
+      (positions, least) = ([at], cost)
+    } else if order == 0 {
+      positions.push(at)
     }
-
-    if least is some(so_far) and cost.compare(so_far) == 0 { positions.push(at) }
   }
 
   positions
