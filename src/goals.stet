@@ -1,4 +1,4 @@
-// What one stage of the search is after. Every goal lowers the minutes too early if it can, and
+// What one stage of the search is after. Every goal puts the minutes too early first, and
 // none lets a peak rise. They differ in whose strain they count.
 
 // How long runs are taken to be: as the file says, or with the overrun added.

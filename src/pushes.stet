@@ -27,17 +27,17 @@ data Push { mover: Size, shift: Int, standard: Standard }
 data Gain { push: Push, added: Score }
 
 // Whether any of a family's jobs moved in its turn.
-pub type Turn = moved | idle
+pub type Outcome = moved | idle
 
 // Each job in turn makes its best move, if any is a gain.
-pub fn push_each(edit plan: Plan, jobs: [Size], goal: Goal) -> Turn {
+pub fn push_each(edit plan: Plan, jobs: [Size], goal: Goal) -> Outcome {
   family = survey(edit plan, jobs, goal) else return :idle
-  var trial = Trial(plan, plan.shifts), turn = Turn.idle
+  var trial = Trial(plan, plan.shifts), outcome = Outcome.idle
   for mover in jobs {
-    if make_best(edit plan, edit trial, family, mover) { turn = :moved }
+    if make_best(edit plan, edit trial, family, mover) { outcome = :moved }
   }
 
-  turn
+  outcome
 }
 
 // Finds which shifts are worth trying, and leaves the jobs where they were. Returns none if they

@@ -2,6 +2,10 @@
 // job in turn goes to the shift that adds the least strain, with the others where they are, and
 // then each group of linked jobs does, until none wants to move. Last, each job tries every shift
 // with the pushes that it needs.
+//
+// Those three kinds of move are made here, in chains.stet and in pushes.stet. They all work on a
+// Plan, which keeps a Layout for each length of run, and that keeps a Usage for each resource. None
+// of them is trusted: proposal.stet and harm.stet check the answer.
 import ./calendar { Calendar }
 import ./chains
 import ./choices { Choices }
