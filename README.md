@@ -1,31 +1,14 @@
 # Scheduled Job Spreader
 
-Everyone schedules their nightly job for midnight. `spread` expands cron schedules over a year, finds
-where they overload shared resources or overlap themselves, and suggests small shifts. It only prints
-a report, and changes no file.
+Everyone schedules their nightly job for midnight, so the jobs pile up on the same database or
+network link. `spread` reads your cron schedules, with how long each job takes, what it uses and how
+far it may move. It works out a year of runs, finds where they overload a resource or overlap
+themselves, and suggests small shifts that relieve the pileups. It only prints a report, and changes
+no file.
 
-Its promises are about the one year that it examines, so **run it again for each year.** Weekdays fall
-on other dates in the next one, and it may have a February 29.
-
-**`move=` counts from the schedule in the file,** so allowances add up if you copy revised schedules
-in and spread them again. A job at 00:00 with `move=+20m` may go to 00:20, and the next time to 00:40.
-To avoid that, keep the first schedules in the job file.
-
-## Running it
-You need a C compiler and glibc, whose `timegm` makes the calendar. Keep `spread.foreign` in the same
-folder as the program.
-
-    stet build -o out/spread
-    out/spread example.jobs --year 2027
-
-With no file it reads standard input. `--year` is this year by default, and `--top N` lists N pileups
-in place of 10. `--overrun PERCENT` leaves room for slow runs, as described below.
-
-It exits with 0 if it printed a report, even if pileups remain, with 1 for a mistake in the file,
-with 2 for a wrong option or if it couldn't start or read the file, and with 3 if its output was lost.
-If its reader stops early, as `head` does, it ends quietly with 141.
-
-This is example.jobs:
+## An example
+The file example.jobs has six jobs, which share a database with room for 2 and a network with room
+for 100:
 
     resource db 2
     resource net 100
@@ -37,7 +20,24 @@ This is example.jobs:
     job payroll  0 0 31 * *    takes=45m uses=db:2        pinned
     job poll     */25 * * * *  takes=12m uses=net:10      move=5m
 
-The report lists the worst pileups as scheduled, and then:
+To build the program, you need Stet, a C compiler and glibc, whose `timegm` makes the calendar. Run
+these commands in the project's folder:
+
+    stet build -o out/spread
+    out/spread example.jobs --year 2027
+
+The second one prints this report:
+
+    2027, in UTC: 6 jobs, 27,330 runs
+
+    Worst pileups as scheduled:
+      resource  load        times  in all    first                 jobs
+      db        6 of 2      2      2h        Sun 2027-01-31 00:00  billing backup reindex payroll
+      db        5 of 2      4      3h        Wed 2027-03-31 00:00  billing backup export payroll
+      db        4 of 2      50     2d2h      Sun 2027-01-03 00:00  billing backup reindex
+      db        4 of 2      1      45m       Sat 2027-07-31 00:00  billing backup payroll
+      db        3 of 2      257    5d8h30m   Fri 2027-01-01 00:00  billing backup export
+      net       140 of 100  261    5d10h30m  Fri 2027-01-01 00:00  backup export poll*2
 
     Revised schedules:
       job      was          now           shift       runs
@@ -58,9 +58,32 @@ The report lists the worst pileups as scheduled, and then:
       resource  load    times  in all  first                 jobs
       db        3 of 2  7      4h40m   Sun 2027-01-31 00:00  billing payroll
 
+As scheduled, five of the jobs start at midnight, and db carries up to three times its capacity.
+Moving three of them clears every pileup but one, which stays because billing and payroll are both
+pinned. You apply the revised schedules yourself, by copying them to your scheduler.
+
 A pileup that recurs with the same jobs and load is one row. Rows are ranked by load as a multiple of
 capacity, and then by their time in all. Among a pileup's jobs, `poll*2` means two runs of `poll` at
 once.
+
+## Two cautions
+The program's promises are about the one year that it examines, so **run it again for each year.**
+Weekdays fall on other dates in the next one, and it may have a February 29.
+
+**`move=` counts from the schedule in the file,** so allowances add up if you copy revised schedules
+in and spread them again. A job at 00:00 with `move=+20m` may go to 00:20, and the next time to 00:40.
+To avoid that, keep the first schedules in the job file.
+
+## Running it
+    spread [FILE] [--year YEAR] [--top N] [--overrun PERCENT]
+
+With no file it reads standard input. `--year` is this year by default, and `--top N` lists N pileups
+in place of 10. `--overrun PERCENT` leaves room for slow runs, as described below. If you move the
+program, keep `spread.foreign` in the same folder.
+
+It exits with 0 if it printed a report, even if pileups remain, with 1 for a mistake in the file,
+with 2 for a wrong option or if it couldn't start or read the file, and with 3 if its output was lost.
+If its reader stops early, as `head` does, it ends quietly with 141.
 
 ## The job file
 `#` begins a comment at the start of a line, or after a space or tab. Any other `#` outside a comment
@@ -125,7 +148,7 @@ the figures that the report is given to print. They don't show that the program 
 can't crash. The rules are about the year that is examined, and about runs that take what the file
 says. Nothing is proved about the loads on a night when runs overrun, even with `--overrun`.
 
-**Proved,** for any jobs and any calendar that passes the check below:
+**Proved.** These hold for any jobs, and any calendar that passes the check below:
 - A job's runs are exactly the minutes that its five fields name. None is on a date that doesn't
   exist, or is counted on the day that such a date rolls forward to.
 - The calendar reaches far enough for the longest run and the largest shift, so no run is missed.
@@ -162,46 +185,38 @@ would exit with 2. If the search failed another, it would crash. Either way it w
   Their weight is the square of the load above capacity, as a share of capacity, summed over the year's
   minutes and all resources. So one resource may be worse off if another gains as much.
 
-**Only tested:**
-- Reading the file, including where its lines and comments end, which numbers a field's text lists,
-  which jobs `after=` names, and refusing a resource that's declared twice or a circle of jobs.
-- Looking up how much of a resource a job holds, which the proofs about loads rely on.
-- That timegm's answers pass the check, and that its first weekday is right. This is tried for each
-  year of a 400-year cycle.
-- That the search finds good shifts that pass the checks, leaves alone a job that no shift could
-  help, and stays within its memory. It may miss the best arrangement.
-- That it cures early starts first, and moves chains together and no further than is needed. On plain
+**Only tested.** Tests check the rest, and nothing about it is proved:
+- The file is read correctly. That includes where its lines and comments end, which numbers a field's
+  text lists and which jobs `after=` names. A resource that's declared twice is refused, and so is a
+  circle of jobs.
+- The amount of a resource that a job holds is looked up correctly. The proofs about loads rely on it.
+- timegm's answers pass the check, and its first weekday is right. This is tried for each year of a
+  400-year cycle.
+- The search finds good shifts that pass the checks, leaves alone a job that no shift could help, and
+  stays within its memory. It may miss the best arrangement.
+- It cures early starts first, and moves chains together and no further than is needed. On plain
   chains of four daily jobs, its answer is compared with the best of all arrangements.
-- That no one move and its pushes would improve the proposal. Every such move is tried on generated
+- No one move and its pushes would improve the proposal. Every such move is tried on generated
   pipelines of 21 daily jobs.
-- That it leaves room for overruns, and that `--overrun 0` changes nothing. The plain chains and the
-  pipelines are tried with overruns too.
-- Writing the report: that each section is about the right schedules, the names of a pileup's jobs,
-  each resource's overloaded time, the total of runs, the order of the early starts, and how dates
-  and schedules are written.
+- It leaves room for overruns, and `--overrun 0` changes nothing. The plain chains and the pipelines
+  are tried with overruns too.
+- The report is written correctly. That covers which schedules each section is about, the names of a
+  pileup's jobs, each resource's overloaded time, the total of runs, the order of the early starts,
+  and how dates and schedules are written.
 
 On generated jobs, the runs, the loads, the revised schedules and the report's pileups, resources,
 early starts and self-overlaps are compared with a slow model, which uses a separate calendar and cron.
 
+To run the proofs and the tests, use `stet prove --thorough` and `stet test --thorough --scripts`.
+
 ## How long it takes
-| File | Without an overrun | With `--overrun 10` |
-|-|-|-|
-| A handful of jobs | 0.1 s | 0.2 s |
-| 100 hosts, each with a resource, a check every minute and a chain of three | 5 s | 11 s |
-| 200 such hosts | 11 s | 25 s |
-| 1,000 daily jobs, too tight for the overruns | 1 s | 5 s |
-| The same in chains of five | 1.5 s | 17 s |
-| Such chains that may move a day, on resources that stay overloaded | 16 s | 2.5 minutes |
-| The same if they may move a week | 45 s | 4 minutes |
-| 300 daily jobs that are all linked together, and stay overloaded | 20 to 30 s | 1 minute |
-| A heavily overloaded mix of 100, with frequent jobs and allowances of up to a day | 1 s | 6 s |
-| Such a mix of 400 | 8 s | 45 s |
-| Such a mix of 1,000 | 25 s | 3 minutes |
+A handful of jobs take a fraction of a second, and a thousand daily jobs take a second or two. Each
+resource adds 10 to 50 ms. Hundreds of jobs that stay overloaded can take up to a minute, if they run
+often, are linked together or may move by days.
 
-So `--overrun` takes two or three times as long for most files, and up to about twelve times for large
-ones that stay overloaded. Each resource adds 10 to 50 ms.
+`--overrun` takes two or three times as long for most files. For large ones that stay overloaded it
+can take about twelve times as long, which may be a few minutes.
 
-The loads never take more than about 300 MB, since days that are alike share theirs. That's room for
-thousands of resources with daily or weekly jobs, but only for about 60 that have no two days alike,
-as with a run that lasts all year, or 30 with `--overrun`. More make the search slower: the 100 hosts
-with such a run on each took 15 s, and 3.5 minutes with `--overrun 10`.
+The loads never take more than about 300 MB. That's room for thousands of resources with daily or
+weekly jobs, but only for about 60 that have no two days alike, as with a run that lasts all year, or
+30 with `--overrun`. With more than that, the search slows down, and may take minutes.
