@@ -58,7 +58,7 @@ The second one prints this report:
       resource  load    times  in all  first                 jobs
       db        3 of 2  7      4h40m   Sun 2027-01-31 00:00  billing payroll
 
-As scheduled, five of the jobs start at midnight, and db carries up to three times its capacity.
+As scheduled, every job has runs at midnight, and db carries up to three times its capacity.
 Moving three of them clears every pileup but one, which stays because billing and payroll are both
 pinned. You apply the revised schedules yourself, by copying them to your scheduler.
 
