@@ -51,15 +51,9 @@ timeout 60 "$PROGRAM" chains --year 2028 > out
 expect_line out '^Worst remaining pileups: none$'
 [ "$(grep -c ' 5m -> 0m  366 -> 0$' out)" = 800 ]
 
-cat > extreme_chain <<'END'
-resource small 1
-job yearly  0 0 1 1 *          takes=366d uses=small move=400d
-job endless * * * * *          takes=366d uses=small move=7d after=yearly gap=1d
-job often   */2 * * * mon-fri  takes=1m   uses=small move=7d after=endless,yearly gap=1d
-job leap    0 0 29 2 *         takes=366d uses=small move=7d after=often
-END
-for options in '--year 1' '--year 9999' '--year 9999 --overrun 100'; do
-  "$PROGRAM" extreme_chain $options > out
+# extreme_overrun.sh tries this file with an overrun.
+for options in '--year 1' '--year 9999'; do
+  "$PROGRAM" "$(dirname "$0")/extreme_chain.jobs" $options > out
   expect_line out '^  endless +yearly +367d -> 367d +525600 -> 525600$'
 done
 
